@@ -1,0 +1,14 @@
+# Notes
+
+## Open questions about the spec
+- **What ends a freeze?** The spec doesn't say. Here the caller either retries the message that was set aside, or discards it. A discarded message counts as finished.
+- **Does a message that's set aside hold back the resume position?** Here it does, since it's unfinished and a restart would otherwise lose it.
+- **Is a message still "on loan" after its timeout, if its worker is still running?** Here it isn't, once the queue has taken it back. The queue refuses that worker's answer, but can't stop its work.
+
+## Rules that must always hold
+1. Two messages that share a key are never on loan together.
+2. Messages that share a key finish in the order that they arrived.
+3. A message waits only for earlier, unfinished messages that share a key with it. So a frozen key delays only the messages that are linked to it through shared keys.
+4. The resume position never passes an unfinished message.
+5. No message is lost. One that isn't answered comes back after the timeout, and one that keeps failing is set aside, with its keys frozen.
+6. An answer to a loan that has ended changes nothing.
