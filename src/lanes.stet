@@ -66,3 +66,9 @@ spec fn is_rising(positions: [Int]) -> Bool {
     every i in 0..j { positions[i] < positions[j] }
   }
 }
+
+pub spec fn Lanes.is_led_by(self, key: K, position: Int) -> Bool {
+  @holds(key, position) and every other: Int {
+    if @holds(key, other) { position <= other }
+  }
+}
