@@ -1,0 +1,41 @@
+// A set of positions that knows its oldest. A SortedSet would do, but it has no claims.
+
+import sorted { SortedMap }
+
+pub type Positions { members: SortedMap<Int, ()> }
+  claim @members.is_valid()
+
+pub fn Positions.new() -> Positions {
+  claim every position: Int { not result.has(position) }
+
+  Positions { members: SortedMap.new() }
+}
+
+pub fn Positions.has(self, position: Int) -> Bool { @members.has(position) }
+
+pub fn Positions.oldest(self) -> Int? {
+  claim if result is some(oldest) { @has(oldest) }
+  claim every position: Int {
+    if @has(position) { result is some(oldest) and oldest <= position }
+  }
+
+  @members.first()?.key
+}
+
+pub fn Positions.add(edit self, position: Int) {
+  claim every p: Int { @has(p) == ((old self).has(p) or p == position) }
+
+  _ = @members.put(position, ())
+}
+
+pub fn Positions.add_all(edit self, positions: [Int]) {
+  claim every p: Int { @has(p) == ((old self).has(p) or positions.has(p)) }
+
+  for position in positions { @add(position) }
+}
+
+pub fn Positions.remove(edit self, position: Int) {
+  claim every p: Int { @has(p) == ((old self).has(p) and p != position) }
+
+  _ = @members.remove(position)
+}
