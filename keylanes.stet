@@ -2,7 +2,8 @@
 // order.
 //
 // Add each message with its position in the source, lend messages to workers, and answer each loan
-// with its receipt. The queue does no input or output, and never waits.
+// with its receipt. The queue does no input or output and never waits, so the caller passes it
+// the time.
 
 pub module
 
@@ -12,10 +13,22 @@ import ./src/positions { Positions }
 
 pub type Receipt = loans.Receipt
 
+pub type Timeout = Duration where it > 0s
+
+pub data Options {
+  timeout: Timeout = 30s,  // How long a worker has to answer a loan.
+}
+
 // Where an unfinished message stands. It's waiting while an earlier one shares a key with it.
 pub type Status = waiting | ready | on_loan
 
-pub data Loan<T: Owned> { receipt: Receipt, position: Int, message: T }
+pub data Loan<T: Owned> {
+  receipt: Receipt,
+  position: Int,
+  message: T,
+  attempt: Int,  // This is 1 the first time that the message is lent.
+  deadline: MonotonicTime,
+}
 
 pub type BadPosition = out_of_order | too_large
 
@@ -34,10 +47,13 @@ LoanEnded is Shown {
   fn text(self) -> Text { "this loan of the message at {@position} has already ended" }
 }
 
+type Entry<T: Owned> { message: T, attempts: Int }
+
 // K is the type of the keys, and T of the messages.
 pub type Queue<K: Key + Copy + Owned, T: Copy + Owned> {
+  pub readonly options: Options,
   pub readonly next_position: Int,  // The least position that `add` accepts.
-  messages: Map<Int, T>,
+  entries: Map<Int, Entry<T>>,
   order: Order<K>,
   unfinished: Positions,
   ready: Positions,
@@ -52,12 +68,13 @@ pub type Queue<K: Key + Copy + Owned, T: Copy + Owned> {
   claim every p: Int { not (@ready.has(p) and @loans.has(p)) }
 
 // Returns an empty queue, for a source that will be read from `start` on.
-pub fn Queue.new(start: Int = 0) -> Queue<K, T> {
+pub fn Queue.new(start: Int = 0, options: Options = Options {}) -> Queue<K, T> {
   claim result.next_position == start and every p: Int { not result.has(p) }
 
   Queue {
+    options,
     next_position: start,
-    messages: Map(),
+    entries: Map(),
     order: Order.new(),
     unfinished: Positions.new(),
     ready: Positions.new(),
@@ -82,32 +99,43 @@ pub fn Queue.add(edit self, position: Int, take keys: List<K>, take message: T) 
 
   if position < @next_position { fail :out_of_order }
   @next_position = position.checked_add(1) else fail :too_large
-  @messages.put(position, message)
+  @entries.put(position, Entry { message, attempts: 0 })
   @unfinished.add(position)
   if @order.add(position, keys) { @ready.add(position) }
 }
 
-// Lends the oldest message that's ready, if there is one. The loan has a copy of the message.
-pub fn Queue.lend(edit self) -> Loan<T>? {
+// Takes back the loans that are overdue, and then lends the oldest message that's ready, if there
+// is one. The loan has a copy of the message.
+pub fn Queue.lend(edit self, now: MonotonicTime) -> Loan<T>? {
   claim every p: Int {
-    if (old self).status(p) == :ready { result is some(loan) and loan.position <= p }
+    if (old self).status_at(p, now) == :ready { result is some(loan) and loan.position <= p }
   }
 
   claim if result is some(loan) {
-    (old self).status(loan.position) == :ready
+    (old self).status_at(loan.position, now) == :ready
       and @is_open(loan.receipt)
       and loan.receipt.position == loan.position
       and identical(some(loan.message), @message(loan.position))
+      and loan.deadline == now + @options.timeout
+      and @deadline(loan.position) == loan.deadline
+      and @attempts(loan.position) == loan.attempt
+      and (old self).attempts(loan.position) is some(before)
+      and loan.attempt == before + 1
   }
 
-  claim every p: Int { @has_same_message(old self, p) }
+  claim @has_same_messages(old self)
   claim every p: Int {
-    @status(p) == if result?.position == p { :on_loan } else { (old self).status(p) }
+    @status(p) == if result?.position == p { :on_loan } else { (old self).status_at(p, now) }
   }
 
+  @reclaim(now)
   position = try @ready.oldest()
   @ready.remove(position)
-  Loan { receipt: @loans.open(position), position, message: @messages[position] }
+  deadline = now + @options.timeout
+  receipt = @loans.open(position, now, deadline)
+  edit entry = @entries[position]
+  entry.attempts += 1
+  Loan { receipt, position, message: entry.message, attempt: entry.attempts, deadline }
 }
 
 // Answers a loan with success. The message is forgotten, and those behind it can go on.
@@ -122,9 +150,66 @@ pub fn Queue.finish(edit self, receipt: Receipt) fails LoanEnded {
   position = receipt.position
   if not @is_open(receipt) { fail LoanEnded { position } }
   @loans.close(position)
-  @messages.swap_remove(position)
+  @entries.swap_remove(position)
   @unfinished.remove(position)
   @ready.add_all(@order.remove(position))
+}
+
+// Answers a loan with failure. The message is ready again, and keeps its place on all its keys.
+pub fn Queue.give_back(edit self, receipt: Receipt) fails LoanEnded {
+  claim succeeds == (old self).is_open(receipt)
+  claim if fails { identical(self, old self) } else { @status(receipt.position) == :ready }
+  claim @has_same_messages(old self)
+  claim every p: Int { p == receipt.position or @status(p) == (old self).status(p) }
+
+  if not @is_open(receipt) { fail LoanEnded { position: receipt.position } }
+  @take_back(receipt.position)
+}
+
+// Moves a loan's deadline, either way. A worker that needs more time calls this before it's due.
+pub fn Queue.set_deadline(edit self, receipt: Receipt, deadline: MonotonicTime) fails LoanEnded {
+  claim succeeds == (old self).is_open(receipt)
+  claim if fails { identical(self, old self) } else { @deadline(receipt.position) == deadline }
+  claim @has_same_messages(old self)
+  claim every p: Int { @status(p) == (old self).status(p) }
+
+  if not @is_open(receipt) { fail LoanEnded { position: receipt.position } }
+  @loans.set_deadline(receipt.position, deadline)
+}
+
+// Takes back each loan whose deadline has come, as if it had been given back. `lend` does this too.
+pub fn Queue.reclaim(edit self, now: MonotonicTime) {
+  claim every p: Int { @status(p) == (old self).status_at(p, now) }
+  claim every p: Int { @attempts(p) == (old self).attempts(p) }
+  claim @has_same_messages(old self)
+
+  while @loans.earliest() is some((deadline, position)) and deadline <= now {
+    invariant every p: Int { @status_at(p, now) == (old self).status_at(p, now) }
+    invariant identical(self, Queue { ..old self, ready: @ready, loans: @loans })
+
+    @take_back(position)
+  }
+}
+
+fn Queue.take_back(edit self, position: Int) {
+  proved require @loans.has(position)
+
+  @loans.close(position)
+  @ready.add(position)
+}
+
+// Returns the earliest deadline of any loan, which is when an idle caller should next call `lend`.
+pub fn Queue.next_deadline(self) -> MonotonicTime? {
+  claim if result is not none {
+    any p: Int { @deadline(p) == result }
+  }
+
+  claim every p: Int {
+    if @deadline(p) is some(deadline) { result is some(next) and next <= deadline }
+  }
+
+  (deadline, _) = try @loans.earliest()
+  deadline
 }
 
 // Returns the position from which to read the source after a restart. Every message that was added
@@ -142,12 +227,15 @@ pub fn Queue.resume_position(self) -> Int {
 }
 
 // Returns the number of unfinished messages.
-pub fn Queue.size(self) -> Size { @messages.size }
+pub fn Queue.size(self) -> Size { @entries.size }
 
 // Returns whether there's an unfinished message at a position.
-pub fn Queue.has(self, position: Int) -> Bool { @messages.has(position) }
+pub fn Queue.has(self, position: Int) -> Bool { @entries.has(position) }
 
-pub fn Queue.message(self, position: Int) -> read T? { @messages.get(position) }
+pub fn Queue.message(self, position: Int) -> read T? { @entries.get(position)?.message }
+
+// Returns how many times a message has been lent.
+pub fn Queue.attempts(self, position: Int) -> Int? { @entries.get(position)?.attempts }
 
 pub fn Queue.status(self, position: Int) -> Status? {
   if not @has(position) { return none }
@@ -155,10 +243,18 @@ pub fn Queue.status(self, position: Int) -> Status? {
   if @ready.has(position) { :ready } else { :waiting }
 }
 
-// Returns whether a loan can still be answered.
+// Returns when a message is due back, if it's on loan.
+pub fn Queue.deadline(self, position: Int) -> MonotonicTime? { @loans.deadline(position) }
+
+// Returns whether a loan can still be answered. An overdue one can, until it's taken back.
 pub fn Queue.is_open(self, receipt: Receipt) -> Bool { @loans.is_open(receipt) }
 
 // The claims are written in these terms, which are all about unfinished messages.
+
+// A message's status once the loans that are overdue have been taken back.
+pub spec fn Queue.status_at(self, position: Int, now: MonotonicTime) -> Status? {
+  if @deadline(position) is some(deadline) and deadline <= now { :ready } else { @status(position) }
+}
 
 pub spec fn Queue.has_key(self, position: Int, key: K) -> Bool { @order.has_key(position, key) }
 
@@ -174,4 +270,8 @@ pub spec fn Queue.is_behind_another(self, position: Int) -> Bool {
 pub spec fn Queue.has_same_message(self, other: Queue<K, T>, position: Int) -> Bool {
   identical(@message(position), other.message(position))
     and every key: K { @has_key(position, key) == other.has_key(position, key) }
+}
+
+pub spec fn Queue.has_same_messages(self, other: Queue<K, T>) -> Bool {
+  every position: Int { @has_same_message(other, position) }
 }

@@ -1,5 +1,7 @@
 type TextQueue = Queue<Text, Text>
 
+fn at(time: Duration) -> MonotonicTime { MonotonicTime.distant_past() + time }
+
 // Adds a message for each word, from position 0 on. A word's letters are its keys.
 fn queue_of(words: [Str]) -> TextQueue {
   var queue = TextQueue.new()
@@ -7,11 +9,13 @@ fn queue_of(words: [Str]) -> TextQueue {
   queue
 }
 
-fn Queue.next_loan(edit self) -> Loan<T> { @lend() else panic("no message is ready") }
+fn Queue.next_loan(edit self, time: Duration = 0s) -> Loan<T> {
+  @lend(at(time)) else panic("no message is ready")
+}
 
-fn Queue.lend_all(edit self) -> List<Int> {
+fn Queue.lend_all(edit self, time: Duration = 0s) -> List<Int> {
   var lent = List<Int>()
-  while @lend() is some(loan) { lent.push(loan.position) }
+  while @lend(at(time)) is some(loan) { lent.push(loan.position) }
   lent
 }
 
@@ -26,11 +30,11 @@ test "a message waits for every earlier one that shares any of its keys" {
   a = queue.next_loan()
   b = queue.next_loan()
   queue.finish(b.receipt)
-  expect queue.lend() is none
+  expect queue.lend(at(0s)) is none
 
   queue.finish(a.receipt)
   both = queue.next_loan()
-  expect both.message == "ab" and queue.lend() is none
+  expect both.message == "ab" and queue.lend(at(0s)) is none
 
   queue.finish(both.receipt)
   expect queue.lend_all() == [3]
@@ -68,4 +72,64 @@ test "a position has to rise, and to leave room for one after it" {
   expect queue.add(Int.max_value(), [], "") fails :too_large
   queue.add(Int.max_value() - 1, [], "")
   expect queue.size() == 2 and queue.next_position == Int.max_value()
+}
+
+test "an unanswered message comes back at its deadline, ahead of the ones behind it" {
+  var queue = queue_of(["a", "a"])
+  first = queue.next_loan(5s)
+  expect first.attempt == 1 and first.deadline == at(35s) and queue.next_deadline() == at(35s)
+  expect queue.lend(at(35s - 1us)) is none
+
+  second = queue.next_loan(35s)
+  expect second.position == 0 and second.attempt == 2 and queue.lend(at(35s)) is none
+}
+
+test "a worker whose loan was taken back can't answer for the next one" {
+  var queue = queue_of(["a", "a"])
+  late = queue.next_loan().receipt
+  current = queue.next_loan(30s).receipt
+  expect queue.finish(late) fails LoanEnded { position: 0 }
+  expect queue.give_back(late) fails LoanEnded { position: 0 }
+  expect queue.set_deadline(late, at(1h)) fails LoanEnded { position: 0 }
+  expect queue.is_open(current) and queue.deadline(0) == at(60s) and queue.status(1) == :waiting
+}
+
+test "a message that's given back is lent again at once, under a new receipt" {
+  var queue = queue_of(["a", "a"])
+  first = queue.next_loan()
+  queue.give_back(first.receipt)
+  expect queue.next_deadline() is none
+  expect queue.lend_all() == [0] and not queue.is_open(first.receipt)
+}
+
+test "a deadline can be moved either way" {
+  var queue = queue_of(["a", "b"])
+  queue.set_deadline(queue.next_loan().receipt, at(1h))
+  queue.set_deadline(queue.next_loan().receipt, at(1s))
+  expect queue.next_deadline() == at(1s)
+  expect queue.lend_all(1s) == [1]
+
+  queue.reclaim(at(59m))
+  expect queue.status(0) == :on_loan and queue.status(1) == :ready
+}
+
+test "loans with the same deadline all come back" {
+  var queue = queue_of(["a", "b", "c"])
+  expect queue.lend_all() == [0, 1, 2]
+  expect queue.lend_all(30s) == [0, 1, 2]
+}
+
+test "the longest timeout doesn't wrap around" {
+  var queue = TextQueue.new(options: Options { timeout: Duration.from_ms(Int.max_value()) })
+  queue.add(0, [], "")
+  loan = queue.next_loan()
+  queue.reclaim(at(24h * 36525))
+  expect queue.is_open(loan.receipt)
+}
+
+test "a rebuilt queue refuses the receipts of the one that it replaced" {
+  var before = queue_of(["a"]), after = queue_of(["a"])
+  stale = before.next_loan().receipt
+  _ = after.next_loan(1ms)
+  expect after.finish(stale) fails LoanEnded { position: 0 }
 }
