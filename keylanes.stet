@@ -14,13 +14,15 @@ import ./src/positions { Positions }
 pub type Receipt = loans.Receipt
 
 pub type Timeout = Duration where it > 0s
+pub type AttemptLimit = Int where it >= 1
 
 pub data Options {
-  timeout: Timeout = 30s,  // How long a worker has to answer a loan.
+  timeout: Timeout = 30s,          // How long a worker has to answer a loan.
+  max_attempts: AttemptLimit = 5,  // How many loans of a message may fail before it's set aside.
 }
 
 // Where an unfinished message stands. It's waiting while an earlier one shares a key with it.
-pub type Status = waiting | ready | on_loan
+pub type Status = waiting | ready | on_loan | set_aside
 
 pub data Loan<T: Owned> {
   receipt: Receipt,
@@ -47,6 +49,12 @@ LoanEnded is Shown {
   fn text(self) -> Text { "this loan of the message at {@position} has already ended" }
 }
 
+pub data NotSetAside { position: Int }
+
+NotSetAside is Shown {
+  fn text(self) -> Text { "there's no message set aside at {@position}" }
+}
+
 type Entry<T: Owned> { message: T, attempts: Int }
 
 // K is the type of the keys, and T of the messages.
@@ -58,14 +66,23 @@ pub type Queue<K: Key + Copy + Owned, T: Copy + Owned> {
   unfinished: Positions,
   ready: Positions,
   loans: Loans,
+  aside: Positions,
 }
   // The fields agree. proved.stet shows that the queue's rules follow from this.
   claim every p: Int { @order.has(p) == @has(p) and @unfinished.has(p) == @has(p) }
   claim every p: Int {
     if @has(p) { p < @next_position }
   }
-  claim every p: Int { @order.is_clear(p) == (@ready.has(p) or @loans.has(p)) }
+  claim every p: Int {
+    @order.is_clear(p) == (@ready.has(p) or @loans.has(p) or @aside.has(p))
+  }
   claim every p: Int { not (@ready.has(p) and @loans.has(p)) }
+  claim every p: Int { not (@aside.has(p) and (@ready.has(p) or @loans.has(p))) }
+  // A message is set aside once it has used up its attempts, and no sooner.
+  claim every p, entry in @entries {
+    0 <= entry.attempts <= @options.max_attempts
+      and (@loans.has(p) or @aside.has(p) == (entry.attempts == @options.max_attempts))
+  }
 
 // Returns an empty queue, for a source that will be read from `start` on.
 pub fn Queue.new(start: Int = 0, options: Options = Options {}) -> Queue<K, T> {
@@ -79,6 +96,7 @@ pub fn Queue.new(start: Int = 0, options: Options = Options {}) -> Queue<K, T> {
     unfinished: Positions.new(),
     ready: Positions.new(),
     loans: Loans.new(),
+    aside: Positions.new(),
   }
 }
 
@@ -147,18 +165,20 @@ pub fn Queue.finish(edit self, receipt: Receipt) fails LoanEnded {
   claim if succeeds { not (old self).is_behind_another(receipt.position) }
   claim every p: Int { p == receipt.position or @has_same_message(old self, p) }
 
-  position = receipt.position
-  if not @is_open(receipt) { fail LoanEnded { position } }
-  @loans.close(position)
-  @entries.swap_remove(position)
-  @unfinished.remove(position)
-  @ready.add_all(@order.remove(position))
+  if not @is_open(receipt) { fail LoanEnded { position: receipt.position } }
+  _ = @remove(receipt.position)
 }
 
-// Answers a loan with failure. The message is ready again, and keeps its place on all its keys.
+// Answers a loan with failure. The message is ready again, or is set aside if that was its last
+// attempt. Either way it keeps its place on all its keys.
 pub fn Queue.give_back(edit self, receipt: Receipt) fails LoanEnded {
   claim succeeds == (old self).is_open(receipt)
-  claim if fails { identical(self, old self) } else { @status(receipt.position) == :ready }
+  claim if fails {
+    identical(self, old self)
+  } else {
+    @status(receipt.position) == (old self).status_after_failure(receipt.position)
+  }
+
   claim @has_same_messages(old self)
   claim every p: Int { p == receipt.position or @status(p) == (old self).status(p) }
 
@@ -185,17 +205,76 @@ pub fn Queue.reclaim(edit self, now: MonotonicTime) {
 
   while @loans.earliest() is some((deadline, position)) and deadline <= now {
     invariant every p: Int { @status_at(p, now) == (old self).status_at(p, now) }
-    invariant identical(self, Queue { ..old self, ready: @ready, loans: @loans })
+    invariant identical(self, Queue { ..old self, ready: @ready, loans: @loans, aside: @aside })
 
     @take_back(position)
   }
 }
 
+// Makes a message that was set aside ready again, with all its attempts.
+pub fn Queue.retry(edit self, position: Int) fails NotSetAside {
+  claim succeeds == ((old self).status(position) == :set_aside)
+  claim if fails {
+    identical(self, old self)
+  } else {
+    @status(position) == :ready and @attempts(position) == 0
+  }
+
+  claim @has_same_messages(old self)
+  claim every p: Int { p == position or @status(p) == (old self).status(p) }
+
+  if not @aside.has(position) { fail NotSetAside { position } }
+  @aside.remove(position)
+  @entries[position].attempts = 0
+  @ready.add(position)
+}
+
+// Gives up on a message that was set aside, and returns it. It counts as finished, so the messages
+// behind it go on and the resume position can pass it. To keep it, save it before you call this.
+pub fn Queue.discard(edit self, position: Int) -> ignorable T fails NotSetAside {
+  claim succeeds == ((old self).status(position) == :set_aside)
+  claim if fails { identical(self, old self) } else { not @has(position) }
+  claim if succeeds { identical(some(result), (old self).message(position)) }
+  claim if succeeds { not (old self).is_behind_another(position) }
+  claim every p: Int { p == position or @has_same_message(old self, p) }
+
+  if not @aside.has(position) { fail NotSetAside { position } }
+  @remove(position)
+}
+
+// Ends a loan that has failed.
 fn Queue.take_back(edit self, position: Int) {
   proved require @loans.has(position)
 
   @loans.close(position)
-  @ready.add(position)
+  is_used_up = @entries[position].attempts >= @options.max_attempts
+  if is_used_up { @aside.add(position) } else { @ready.add(position) }
+}
+
+// Forgets a message, and makes ready the ones that were waiting only for it.
+fn Queue.remove(edit self, position: Int) -> T {
+  proved require @loans.has(position) or @aside.has(position)
+
+  @loans.close(position)
+  @aside.remove(position)
+  @unfinished.remove(position)
+  @ready.add_all(@order.remove(position))
+  entry = @entries.swap_remove(position) else panic("a message that was lent has an entry")
+  entry.message
+}
+
+// Returns the positions of the messages that are set aside, oldest first.
+pub fn Queue.set_aside(self) -> List<Int> {
+  claim every p: Int { result.has(p) == (@status(p) == :set_aside) }
+
+  @aside.list()
+}
+
+// Returns whether a message that's set aside has this key.
+pub fn Queue.is_frozen(self, key: K) -> Bool {
+  claim result == any p: Int { @status(p) == :set_aside and @has_key(p, key) }
+
+  @order.oldest_with(key) is some(position) and @aside.has(position)
 }
 
 // Returns the earliest deadline of any loan, which is when an idle caller should next call `lend`.
@@ -234,12 +313,16 @@ pub fn Queue.has(self, position: Int) -> Bool { @entries.has(position) }
 
 pub fn Queue.message(self, position: Int) -> read T? { @entries.get(position)?.message }
 
-// Returns how many times a message has been lent.
+// Returns a message's keys, as they were added.
+pub fn Queue.keys(self, position: Int) -> [K]? { @order.keys(position) }
+
+// Returns how many times a message has been lent, since it was added or last retried.
 pub fn Queue.attempts(self, position: Int) -> Int? { @entries.get(position)?.attempts }
 
 pub fn Queue.status(self, position: Int) -> Status? {
   if not @has(position) { return none }
   if @loans.has(position) { return :on_loan }
+  if @aside.has(position) { return :set_aside }
   if @ready.has(position) { :ready } else { :waiting }
 }
 
@@ -253,7 +336,15 @@ pub fn Queue.is_open(self, receipt: Receipt) -> Bool { @loans.is_open(receipt) }
 
 // A message's status once the loans that are overdue have been taken back.
 pub spec fn Queue.status_at(self, position: Int, now: MonotonicTime) -> Status? {
-  if @deadline(position) is some(deadline) and deadline <= now { :ready } else { @status(position) }
+  if @deadline(position) is some(deadline) and deadline <= now {
+    @status_after_failure(position)
+  } else {
+    @status(position)
+  }
+}
+
+pub spec fn Queue.status_after_failure(self, position: Int) -> Status {
+  if @attempts(position) == @options.max_attempts { :set_aside } else { :ready }
 }
 
 pub spec fn Queue.has_key(self, position: Int, key: K) -> Bool { @order.has_key(position, key) }

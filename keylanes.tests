@@ -3,8 +3,8 @@ type TextQueue = Queue<Text, Text>
 fn at(time: Duration) -> MonotonicTime { MonotonicTime.distant_past() + time }
 
 // Adds a message for each word, from position 0 on. A word's letters are its keys.
-fn queue_of(words: [Str]) -> TextQueue {
-  var queue = TextQueue.new()
+fn queue_of(words: [Str], options: Options = Options {}) -> TextQueue {
+  var queue = TextQueue.new(0, options)
   for position, word in words { queue.add(position, word.char_list().map(c => "{c}"), word) }
   queue
 }
@@ -132,4 +132,61 @@ test "a rebuilt queue refuses the receipts of the one that it replaced" {
   stale = before.next_loan().receipt
   _ = after.next_loan(1ms)
   expect after.finish(stale) fails LoanEnded { position: 0 }
+}
+
+const one_attempt = Options { max_attempts: 1 }
+
+test "timeouts and failures both use up attempts" {
+  var queue = queue_of(["ab"], Options { max_attempts: 3 })
+  queue.give_back(queue.next_loan().receipt)
+  _ = queue.next_loan()
+  last = queue.next_loan(30s)
+  expect last.attempt == 3 and queue.set_aside() == [] and not queue.is_frozen("a")
+
+  expect queue.lend(at(60s)) is none
+  expect queue.set_aside() == [0] and queue.is_frozen("a") and queue.is_frozen("b")
+  expect queue.message(0) == "ab" and queue.keys(0) is some(["a", "b"])
+  expect queue.finish(last.receipt) fails LoanEnded { position: 0 }
+}
+
+test "a frozen key delays only the messages that are linked to it" {
+  var queue = queue_of(["a", "b", "ab", "bc", "c", "d", "d"], one_attempt)
+  queue.give_back(queue.next_loan().receipt)
+
+  var finished = List<Int>()
+  while queue.lend(at(0s)) is some(loan) {
+    queue.finish(loan.receipt)
+    finished.push(loan.position)
+  }
+
+  expect finished == [1, 5, 6]
+  expect queue.is_frozen("a") and not queue.is_frozen("b")
+  expect queue.resume_position() == 0
+}
+
+test "a message that's retried goes first, with all its attempts" {
+  var queue = queue_of(["a", "a"], one_attempt)
+  first = queue.next_loan()
+  queue.give_back(first.receipt)
+  queue.retry(0)
+  expect not queue.is_frozen("a")
+
+  second = queue.next_loan()
+  expect second.position == 0 and second.attempt == 1 and not queue.is_open(first.receipt)
+}
+
+test "discarding a message thaws its keys, and moves the resume position" {
+  var queue = queue_of(["ab", "a", "b"], one_attempt)
+  queue.give_back(queue.next_loan().receipt)
+  expect queue.discard(0) == "ab"
+  expect queue.resume_position() == 1 and queue.lend_all() == [1, 2]
+}
+
+test "only a message that's set aside can be retried or discarded" {
+  var queue = queue_of(["a", "a", "b"])
+  _ = queue.next_loan()
+  position = each(0..=3)
+  expect queue.retry(position) fails NotSetAside { .. }
+  expect queue.discard(position) fails NotSetAside { .. }
+  expect queue.size() == 3
 }

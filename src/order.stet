@@ -24,6 +24,20 @@ pub fn Order.new() -> Order<K> {
   Order { members: Map(), lanes: Lanes.new() }
 }
 
+pub fn Order.keys(self, position: Int) -> [K]? {
+  member = try @members.get(position)
+  member.keys
+}
+
+pub fn Order.oldest_with(self, key: K) -> Int? {
+  claim if result is some(oldest) { @has_key(oldest, key) }
+  claim every p: Int {
+    if @has_key(p, key) { result is some(oldest) and oldest <= p }
+  }
+
+  @lanes.leader(key)
+}
+
 // Adds a message after all the others, and returns whether it's clear.
 pub fn Order.add(edit self, position: Int, take keys: List<K>) -> Bool {
   proved require every other: Int {

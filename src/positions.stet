@@ -22,6 +22,13 @@ pub fn Positions.oldest(self) -> Int? {
   @members.first()?.key
 }
 
+// Returns the positions, oldest first.
+pub fn Positions.list(self) -> List<Int> {
+  claim every position: Int { result.has(position) == @has(position) }
+
+  @members.keys()
+}
+
 pub fn Positions.add(edit self, position: Int) {
   claim every p: Int { @has(p) == ((old self).has(p) or p == position) }
 
