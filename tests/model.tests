@@ -1,0 +1,201 @@
+// Compares the queue with a plain list of messages, which is searched from the start each time.
+
+import keylanes { Options, Queue, Receipt, Status }
+import random
+
+const timeout = 3s
+const max_attempts = 2
+
+type Label = Int where 0 <= it < 5
+type Small = Int where 0 <= it < 4
+
+// A u8 picks a loan, counting back from the latest, or an unfinished message.
+type Step =
+  | add(Small, List<Label>)
+  | lend
+  | finish(u8)
+  | give_back(u8)
+  | set_deadline(u8, Small)
+  | wait(Small)
+  | reclaim
+  | retry(u8)
+  | discard(u8)
+
+// Loans are numbered in the order that they're made.
+type State = queued | lent(Int, MonotonicTime) | aside
+type Message { position: Int, keys: List<Label>, attempts: Int = 0, state: State = :queued }
+type Model { messages: List<Message> = [], next_position: Int = 0 }
+
+fn Model.status(self, at: Int) -> Status {
+  message = @messages[at]
+  match message.state {
+    :lent(_, _) => :on_loan
+    :aside => :set_aside
+    :queued => {
+      is_behind = @messages[..at].any(earlier => earlier.keys.any(key => message.keys.has(key)))
+      if is_behind { :waiting } else { :ready }
+    }
+  }
+}
+
+fn Model.find_loan(self, number: Int) -> Int? {
+  @messages.find_where(message => message.state is :lent(n, _) and n == number)
+}
+
+fn Message.count_failure(edit self) {
+  @state = if @attempts < max_attempts { :queued } else { :aside }
+}
+
+fn Model.reclaim(edit self, now: MonotonicTime) {
+  for edit message in @messages {
+    if message.state is :lent(_, deadline) and deadline <= now { message.count_failure() }
+  }
+}
+
+// The queue and its model, which take each step together.
+type Pair {
+  queue: Queue<Label, Text> = Queue.new(0, Options { timeout, max_attempts }),
+  model: Model = Model {},
+  receipts: List<Receipt> = [],
+  now: MonotonicTime = MonotonicTime.distant_past(),
+}
+
+fn Pair.apply(edit self, step: Step) {
+  match step {
+    :add(gap, keys) => @add(@model.next_position + gap, keys)
+    :lend => @lend()
+    :wait(seconds) => @now += seconds * 1s
+    :reclaim => {
+      @queue.reclaim(@now)
+      @model.reclaim(@now)
+    }
+    :finish(pick) => if @open_loan(pick) is some((number, at)) {
+      @queue.finish(@receipts[number])
+      _ = @model.messages.remove(at)
+    }
+    :give_back(pick) => if @open_loan(pick) is some((number, at)) {
+      @queue.give_back(@receipts[number])
+      @model.messages[at].count_failure()
+    }
+    :set_deadline(pick, seconds) => if @open_loan(pick) is some((number, at)) {
+      deadline = @now + seconds * 2s
+      @queue.set_deadline(@receipts[number], deadline)
+      @model.messages[at].state = :lent(number, deadline)
+    }
+    :retry(pick) => if @set_aside(pick) is some(at) {
+      edit message = @model.messages[at]
+      @queue.retry(message.position)
+      message.state = :queued
+      message.attempts = 0
+    }
+    :discard(pick) => if @set_aside(pick) is some(at) {
+      position = @model.messages.remove(at).position
+      expect @queue.discard(position) == "message {position}"
+    }
+  }
+
+  @compare()
+}
+
+fn Pair.add(edit self, position: Int, keys: [Label]) {
+  @queue.add(position, keys, "message {position}")
+  @model.messages.push(Message { position, keys })
+  @model.next_position = position + 1
+}
+
+fn Pair.lend(edit self) {
+  lent = @queue.lend(@now)
+  @model.reclaim(@now)
+  for at in 0..@model.messages.size {
+    if @model.status(at) != :ready { continue }
+    edit message = @model.messages[at]
+    message.attempts += 1
+    message.state = :lent(@receipts.size, @now + timeout)
+
+    loan = lent else panic("a ready message wasn't lent")
+    expect loan.position == message.position and loan.message == "message {message.position}"
+    expect loan.attempt == message.attempts and loan.deadline == @now + timeout
+    @receipts.push(loan.receipt)
+    return
+  }
+
+  expect lent is none
+}
+
+// Returns a loan's number and its message's index. If it has ended, every answer has to be refused.
+fn Pair.open_loan(edit self, pick: u8) -> (Int, Int)? {
+  if @receipts.is_empty() { return none }
+  number = @receipts.size - 1 - Int(pick) % @receipts.size
+  if @model.find_loan(number) is some(at) { return (number, at) }
+
+  receipt = @receipts[number]
+  expect @queue.finish(receipt) fails keylanes.LoanEnded { .. }
+  expect @queue.give_back(receipt) fails keylanes.LoanEnded { .. }
+  expect @queue.set_deadline(receipt, @now) fails keylanes.LoanEnded { .. }
+  none
+}
+
+// Returns a message's index. If it isn't set aside, retrying and discarding have to be refused.
+fn Pair.set_aside(edit self, pick: u8) -> Int? {
+  if @model.messages.is_empty() { return none }
+  at = Int(pick) % @model.messages.size
+  if @model.messages[at].state is :aside { return at }
+
+  position = @model.messages[at].position
+  expect @queue.retry(position) fails keylanes.NotSetAside { .. }
+  expect @queue.discard(position) fails keylanes.NotSetAside { .. }
+  none
+}
+
+fn Pair.compare(self) {
+  messages = @model.messages
+  expect @queue.size() == messages.size
+  expect @queue.resume_position() == (messages.first()?.position else @model.next_position)
+
+  var deadlines = List<MonotonicTime>()
+  for at, message in messages {
+    expect @queue.status(message.position) == @model.status(at)
+    expect @queue.attempts(message.position) == message.attempts
+    expect @queue.keys(message.position) is some(keys) and keys == message.keys
+    if message.state is :lent(_, deadline) { deadlines.push(deadline) }
+  }
+
+  expect @queue.next_deadline() == deadlines.min()
+
+  aside = messages.filter(message => message.state is :aside)
+  expect @queue.set_aside() == aside.map(message => message.position)
+  for key in 0..5 {
+    expect @queue.is_frozen(key) == aside.any(message => message.keys.has(key))
+  }
+}
+
+test "the queue agrees with a plain list" (steps: List<Step>) {
+  var pair = Pair {}
+  for step in steps { pair.apply(step) }
+}
+
+// Generated lists of steps are short, so few of them freeze a key and then thaw it.
+test "the queue agrees with a plain list over a long, busy run" {
+  var pair = Pair {}, rng = random.new(each(1..=4))
+  var retried = 0
+  for _ in 0..2000 {
+    pick = u8(rng.below(3))
+    step: Step = match rng.below(16) {
+      0 | 1 => :add(rng.below(4), List.filled_by(rng.below(4), _ => Label(rng.below(5))))
+      2..=6 => :lend
+      7..=9 => :finish(pick)
+      10 => :give_back(pick)
+      11 => :set_deadline(pick, rng.below(4))
+      12 => :wait(rng.below(4))
+      13 => :reclaim
+      14 => :retry(pick)
+      else => :discard(pick)
+    }
+
+    aside_before = pair.queue.set_aside().size
+    pair.apply(step)
+    if step is :retry(_) and pair.queue.set_aside().size < aside_before { retried += 1 }
+  }
+
+  expect retried > 0
+}
