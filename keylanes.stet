@@ -83,10 +83,24 @@ pub type Queue<K: Key + Copy + Owned, T: Copy + Owned> {
     0 <= entry.attempts <= @options.max_attempts
       and (@loans.has(p) or @aside.has(p) == (entry.attempts == @options.max_attempts))
   }
+  // No call moves the resume position back, changes the options or revives a receipt.
+  claim every pub method {
+    @resume_position() >= (old self).resume_position()
+      and @next_position >= old @next_position
+      and @options == old @options
+  }
+  claim every pub method {
+    every receipt: Receipt {
+      if (old self).has_issued(receipt) {
+        @has_issued(receipt) and ((old self).is_open(receipt) or not @is_open(receipt))
+      }
+    }
+  }
 
 // Returns an empty queue, for a source that will be read from `start` on.
 pub fn Queue.new(start: Int = 0, options: Options = Options {}) -> Queue<K, T> {
-  claim result.next_position == start and every p: Int { not result.has(p) }
+  claim result.next_position == start and result.options == options
+  claim every p: Int { not result.has(p) }
 
   Queue {
     options,
@@ -109,10 +123,11 @@ pub fn Queue.add(edit self, position: Int, take keys: List<K>, take message: T) 
       and identical(@message(position), some(old message))
       and (every key: K { @has_key(position, key) == (old keys).has(key) })
       and @status(position) is some(:waiting | :ready)
+      and @attempts(position) == 0
   }
 
   claim every p: Int {
-    p == position or (@has_same_message(old self, p) and @status(p) == (old self).status(p))
+    p == position or (@has_same_message(old self, p) and @has_same_standing(old self, p))
   }
 
   if position < @next_position { fail :out_of_order }
@@ -132,6 +147,7 @@ pub fn Queue.lend(edit self, now: MonotonicTime) -> Loan<T>? {
   claim if result is some(loan) {
     (old self).status_at(loan.position, now) == :ready
       and @is_open(loan.receipt)
+      and not (old self).has_issued(loan.receipt)
       and loan.receipt.position == loan.position
       and identical(some(loan.message), @message(loan.position))
       and loan.deadline == now + @options.timeout
@@ -142,9 +158,7 @@ pub fn Queue.lend(edit self, now: MonotonicTime) -> Loan<T>? {
   }
 
   claim @has_same_messages(old self)
-  claim every p: Int {
-    @status(p) == if result?.position == p { :on_loan } else { (old self).status_at(p, now) }
-  }
+  claim every p: Int { result?.position == p or @has_aged(old self, p, now) }
 
   @reclaim(now)
   position = try @ready.oldest()
@@ -163,7 +177,7 @@ pub fn Queue.finish(edit self, receipt: Receipt) fails LoanEnded {
 
   // Messages that share a key finish in the order that they arrived.
   claim if succeeds { not (old self).is_behind_another(receipt.position) }
-  claim every p: Int { p == receipt.position or @has_same_message(old self, p) }
+  claim every p: Int { p == receipt.position or @is_same_or_cleared(old self, p) }
 
   if not @is_open(receipt) { fail LoanEnded { position: receipt.position } }
   _ = @remove(receipt.position)
@@ -179,8 +193,9 @@ pub fn Queue.give_back(edit self, receipt: Receipt) fails LoanEnded {
     @status(receipt.position) == (old self).status_after_failure(receipt.position)
   }
 
+  claim @attempts(receipt.position) == (old self).attempts(receipt.position)
   claim @has_same_messages(old self)
-  claim every p: Int { p == receipt.position or @status(p) == (old self).status(p) }
+  claim every p: Int { p == receipt.position or @has_same_standing(old self, p) }
 
   if not @is_open(receipt) { fail LoanEnded { position: receipt.position } }
   @take_back(receipt.position)
@@ -191,7 +206,8 @@ pub fn Queue.set_deadline(edit self, receipt: Receipt, deadline: MonotonicTime) 
   claim succeeds == (old self).is_open(receipt)
   claim if fails { identical(self, old self) } else { @deadline(receipt.position) == deadline }
   claim @has_same_messages(old self)
-  claim every p: Int { @status(p) == (old self).status(p) }
+  claim @attempts(receipt.position) == (old self).attempts(receipt.position)
+  claim every p: Int { p == receipt.position or @has_same_standing(old self, p) }
 
   if not @is_open(receipt) { fail LoanEnded { position: receipt.position } }
   @loans.set_deadline(receipt.position, deadline)
@@ -199,12 +215,16 @@ pub fn Queue.set_deadline(edit self, receipt: Receipt, deadline: MonotonicTime) 
 
 // Takes back each loan whose deadline has come, as if it had been given back. `lend` does this too.
 pub fn Queue.reclaim(edit self, now: MonotonicTime) {
-  claim every p: Int { @status(p) == (old self).status_at(p, now) }
-  claim every p: Int { @attempts(p) == (old self).attempts(p) }
+  claim every p: Int { @has_aged(old self, p, now) }
   claim @has_same_messages(old self)
 
   while @loans.earliest() is some((deadline, position)) and deadline <= now {
     invariant every p: Int { @status_at(p, now) == (old self).status_at(p, now) }
+    invariant every p: Int { not @loans.has(p) or @deadline(p) == (old self).deadline(p) }
+    invariant every r: Receipt {
+      @has_issued(r) == (old self).has_issued(r) and ((old self).is_open(r) or not @is_open(r))
+    }
+
     invariant identical(self, Queue { ..old self, ready: @ready, loans: @loans, aside: @aside })
 
     @take_back(position)
@@ -221,7 +241,7 @@ pub fn Queue.retry(edit self, position: Int) fails NotSetAside {
   }
 
   claim @has_same_messages(old self)
-  claim every p: Int { p == position or @status(p) == (old self).status(p) }
+  claim every p: Int { p == position or @has_same_standing(old self, p) }
 
   if not @aside.has(position) { fail NotSetAside { position } }
   @aside.remove(position)
@@ -236,7 +256,7 @@ pub fn Queue.discard(edit self, position: Int) -> ignorable T fails NotSetAside 
   claim if fails { identical(self, old self) } else { not @has(position) }
   claim if succeeds { identical(some(result), (old self).message(position)) }
   claim if succeeds { not (old self).is_behind_another(position) }
-  claim every p: Int { p == position or @has_same_message(old self, p) }
+  claim every p: Int { p == position or @is_same_or_cleared(old self, p) }
 
   if not @aside.has(position) { fail NotSetAside { position } }
   @remove(position)
@@ -332,7 +352,7 @@ pub fn Queue.deadline(self, position: Int) -> MonotonicTime? { @loans.deadline(p
 // Returns whether a loan can still be answered. An overdue one can, until it's taken back.
 pub fn Queue.is_open(self, receipt: Receipt) -> Bool { @loans.is_open(receipt) }
 
-// The claims are written in these terms, which are all about unfinished messages.
+// The claims are written in these terms. A message that has finished has no keys and no status.
 
 // A message's status once the loans that are overdue have been taken back.
 pub spec fn Queue.status_at(self, position: Int, now: MonotonicTime) -> Status? {
@@ -366,3 +386,27 @@ pub spec fn Queue.has_same_message(self, other: Queue<K, T>, position: Int) -> B
 pub spec fn Queue.has_same_messages(self, other: Queue<K, T>) -> Bool {
   every position: Int { @has_same_message(other, position) }
 }
+
+pub spec fn Queue.has_same_standing(self, other: Queue<K, T>, position: Int) -> Bool {
+  @status(position) == other.status(position)
+    and @attempts(position) == other.attempts(position)
+    and @deadline(position) == other.deadline(position)
+}
+
+// A message is as it was before, except that it may have stopped waiting.
+pub spec fn Queue.is_same_or_cleared(self, before: Queue<K, T>, position: Int) -> Bool {
+  @has_same_message(before, position)
+    and @attempts(position) == before.attempts(position)
+    and (@has_same_standing(before, position)
+      or (before.status(position) == :waiting and @status(position) == :ready))
+}
+
+// A message stands as it did before, except that its loan has been taken back if it was overdue.
+pub spec fn Queue.has_aged(self, before: Queue<K, T>, position: Int, now: MonotonicTime) -> Bool {
+  @status(position) == before.status_at(position, now)
+    and @attempts(position) == before.attempts(position)
+    and (@status(position) != :on_loan or @deadline(position) == before.deadline(position))
+}
+
+// This is true of every receipt that the queue has given out, and of none that it will give out.
+pub spec fn Queue.has_issued(self, receipt: Receipt) -> Bool { @loans.may_have_issued(receipt) }

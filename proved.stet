@@ -1,7 +1,7 @@
 // The rules that hold of every queue, whatever calls led to it. This file is only here for its
 // proofs, and the package's users can't import it.
 
-import ./keylanes
+import ./keylanes { Receipt }
 
 pub type Queue = keylanes.Queue<Text, Text>
 
@@ -13,4 +13,44 @@ pub proof fn loans_never_share_a_key(queue: Queue, a: Int, b: Int, key: Text) {
 pub proof fn a_message_waits_exactly_when_it_is_behind_another(queue: Queue, position: Int) {
   require queue.has(position)
   claim (queue.status(position) == :waiting) == queue.is_behind_another(position)
+}
+
+// A frozen key delays only the messages that are linked to it. Take any group of messages of which
+// none is set aside, or shares a key with an earlier message outside the group. Whatever is frozen
+// elsewhere, one of them is ready or on loan, and that stays true until they've all finished.
+pub proof fn an_unlinked_group_is_never_stuck(queue: Queue, group: [Int]) {
+  require group.size > 0
+  require every p in group { queue.has(p) and queue.status(p) != :set_aside }
+  require every p in group {
+    every earlier: Int {
+      if earlier < p and queue.share_a_key(earlier, p) { group.has(earlier) }
+    }
+  }
+
+  claim any p in group { queue.status(p) is some(:ready | :on_loan) }
+
+  if group.min() is some(oldest) {
+    a_message_waits_exactly_when_it_is_behind_another(queue, oldest)
+  }
+}
+
+// No message overtakes one that's set aside, or any other that's unfinished, on any of its keys.
+pub proof fn a_later_message_on_the_same_key_waits(
+  queue: Queue,
+  earlier: Int,
+  later: Int,
+  key: Text,
+) {
+  require earlier < later, queue.has_key(earlier, key), queue.has_key(later, key)
+  claim queue.status(later) == :waiting
+}
+
+pub proof fn only_one_receipt_answers_for_a_message(queue: Queue, a: Receipt, b: Receipt) {
+  require queue.is_open(a)
+  claim queue.status(a.position) == :on_loan and queue.has_issued(a)
+  claim if queue.is_open(b) and b.position == a.position { a == b }
+}
+
+pub proof fn every_loan_has_a_deadline(queue: Queue, position: Int) {
+  claim (queue.status(position) == :on_loan) == (queue.deadline(position) is not none)
 }
