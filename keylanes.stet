@@ -7,6 +7,9 @@
 
 pub module
 
+// A panic in a queue that tasks share would end the whole program.
+must only panic explicitly
+
 import ./src/loans { Loans }
 import ./src/order { Order }
 import ./src/positions { Positions }
