@@ -1,0 +1,108 @@
+// Several tasks share one queue. They're slow, fail and go silent, and a witness checks the rules
+// from what they see.
+
+import keylanes { Loan, Options, Queue }
+import sim
+import tasks
+
+// A message's letters are its keys. Every attempt at the one that has an x fails.
+const source: List<Text> = ["a", "b", "ab", "cx", "a", "", "cd", "b", "d", "e", "ea", "bb"]
+const linked_to_x = [3, 6, 8]
+const timeout = 1s
+
+// No message but the one that has an x fails this often.
+const max_attempts = 3
+
+shared port Work = Queue<u8, Text> {
+  add,
+  lend,
+  finish,
+  give_back,
+  size,
+  set_aside,
+  resume_position,
+}
+
+shared port Witness = Observations { lent, given_back, finished, resumed_from, has_finished }
+
+type Observations { deadlines: Map<Int, MonotonicTime> = Map(), done: Set<Int> = Set() }
+
+fn share_a_key(a: Int, b: Int) -> Bool { source[a].bytes.any(key => source[b].bytes.has(key)) }
+
+fn Observations.lent(edit self, position: Int, now: MonotonicTime) {
+  expect not @done.has(position)
+  for other, deadline in @deadlines {
+    if other == position or share_a_key(other, position) { expect deadline <= now }
+  }
+
+  @deadlines[position] = now + timeout
+}
+
+fn Observations.given_back(edit self, position: Int) { @deadlines.swap_remove(position) }
+
+fn Observations.finished(edit self, position: Int) {
+  for earlier in 0..position {
+    if share_a_key(earlier, position) { expect @done.has(earlier) }
+  }
+
+  expect @done.add(position)
+  @deadlines.swap_remove(position)
+}
+
+fn Observations.resumed_from(self, position: Int) {
+  for earlier in 0..position { expect @done.has(earlier) }
+}
+
+fn Observations.has_finished(self, position: Int) -> Bool { @done.has(position) }
+
+fn read_source() {
+  for position, message in source {
+    Work.add(position, message.bytes, message)
+    _ = tasks.sleep(Sim.below(3) * 100ms)
+  }
+}
+
+fn run_worker(until: MonotonicTime) {
+  loop {
+    now = Clock.monotonic()
+    if now >= until { return }
+    if Work.lend(now) is some(loan) {
+      Witness.lent(loan.position, now)
+      handle(loan) catch _ {}  // A slow worker's answer may be refused.
+      Witness.resumed_from(Work.resume_position())
+    } else {
+      _ = tasks.sleep(500ms)
+    }
+  }
+}
+
+fn handle(loan: Loan<Text>) {
+  may_misbehave = loan.attempt < max_attempts
+  _ = tasks.sleep(if may_misbehave { Sim.below(4) * 600ms } else { 10ms })
+  if may_misbehave and Sim.below(4) == 0 { return }
+
+  if loan.message.contains("x") or (may_misbehave and Sim.below(4) == 0) {
+    Work.give_back(loan.receipt)
+    Witness.given_back(loan.position)
+  } else {
+    Work.finish(loan.receipt)
+    Witness.finished(loan.position)
+  }
+}
+
+test "workers that race keep the order, and finish all that isn't linked to a frozen key"
+    with Work = Queue<u8, Text>.new(0, Options { timeout, max_attempts }),
+      Witness = Observations {} {
+  // A last attempt has to be on time, or its message would rightly be set aside.
+  sim.set_max_delay(100ms)
+  until = Clock.monotonic() + 60s
+  simulate(() => {
+    _ = tasks.all(read_source, () => tasks.map_index(4, _ => run_worker(until)))
+  })
+
+  for position in 0..source.size {
+    expect Witness.has_finished(position) == not linked_to_x.has(position)
+  }
+
+  expect Work.set_aside() == [3] and Work.resume_position() == 3 and Work.size() == 3
+}
