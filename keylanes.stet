@@ -87,11 +87,8 @@ pub type Queue<K: Key + Copy + Owned, T: Copy + Owned> {
       and (@loans.has(p) or @aside.has(p) == (entry.attempts == @options.max_attempts))
   }
   // No call moves the resume position back, changes the options or revives a receipt.
-  claim every pub method {
-    @resume_position() >= (old self).resume_position()
-      and @next_position >= old @next_position
-      and @options == old @options
-  }
+  claim every pub method { @resume_position() >= (old self).resume_position() }
+  claim every pub method { @options == old @options }
   claim every pub method {
     every receipt: Receipt {
       if (old self).has_issued(receipt) {
@@ -99,6 +96,8 @@ pub type Queue<K: Key + Copy + Owned, T: Copy + Owned> {
       }
     }
   }
+  // Nothing skips a part of the source that hasn't been added.
+  claim every pub method except [add] { @next_position == old @next_position }
 
 // Returns an empty queue, for a source that will be read from `start` on.
 pub fn Queue.new(start: Int = 0, options: Options = Options {}) -> Queue<K, T> {
@@ -208,6 +207,7 @@ pub fn Queue.give_back(edit self, receipt: Receipt) fails LoanEnded {
 pub fn Queue.set_deadline(edit self, receipt: Receipt, deadline: MonotonicTime) fails LoanEnded {
   claim succeeds == (old self).is_open(receipt)
   claim if fails { identical(self, old self) } else { @deadline(receipt.position) == deadline }
+  claim @is_open(receipt) == succeeds
   claim @has_same_messages(old self)
   claim @attempts(receipt.position) == (old self).attempts(receipt.position)
   claim every p: Int { p == receipt.position or @has_same_standing(old self, p) }
@@ -218,6 +218,7 @@ pub fn Queue.set_deadline(edit self, receipt: Receipt, deadline: MonotonicTime) 
 
 // Takes back each loan whose deadline has come, as if it had been given back. `lend` does this too.
 pub fn Queue.reclaim(edit self, now: MonotonicTime) {
+  claim terminates
   claim every p: Int { @has_aged(old self, p, now) }
   claim @has_same_messages(old self)
 
@@ -229,6 +230,7 @@ pub fn Queue.reclaim(edit self, now: MonotonicTime) {
     }
 
     invariant identical(self, Queue { ..old self, ready: @ready, loans: @loans, aside: @aside })
+    decreases @loans.count()
 
     @take_back(position)
   }

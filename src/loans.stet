@@ -83,6 +83,7 @@ pub fn Loans.set_deadline(edit self, position: Int, deadline: MonotonicTime) {
 }
 
 pub fn Loans.close(edit self, position: Int) {
+  claim @count() == (old self).count() - Int((old self).has(position))
   claim every p: Int {
     @deadline(p) == if p == position { none } else { (old self).deadline(p) }
   }
@@ -96,5 +97,7 @@ pub fn Loans.close(edit self, position: Int) {
   terms = @terms.swap_remove(position) else return
   _ = @by_deadline.remove((terms.deadline, position))
 }
+
+pub spec fn Loans.count(self) -> Int { @terms.size }
 
 pub spec fn Loans.may_have_issued(self, receipt: Receipt) -> Bool { receipt.number < @opened }
