@@ -96,6 +96,14 @@ pub type Queue<K: Key + Copy + Owned, T: Copy + Owned> {
       }
     }
   }
+  // A receipt is good for as long as its attempt lasts.
+  claim every pub method {
+    every receipt: Receipt {
+      if (old self).is_open(receipt) and @status(receipt.position) == :on_loan {
+        @is_open(receipt) or @attempts(receipt.position) != (old self).attempts(receipt.position)
+      }
+    }
+  }
   // Nothing skips a part of the source that hasn't been added.
   claim every pub method except [add] { @next_position == old @next_position }
 
@@ -226,7 +234,8 @@ pub fn Queue.reclaim(edit self, now: MonotonicTime) {
     invariant every p: Int { @status_at(p, now) == (old self).status_at(p, now) }
     invariant every p: Int { not @loans.has(p) or @deadline(p) == (old self).deadline(p) }
     invariant every r: Receipt {
-      @has_issued(r) == (old self).has_issued(r) and ((old self).is_open(r) or not @is_open(r))
+      @has_issued(r) == (old self).has_issued(r)
+        and @is_open(r) == ((old self).is_open(r) and @loans.has(r.position))
     }
 
     invariant identical(self, Queue { ..old self, ready: @ready, loans: @loans, aside: @aside })

@@ -54,3 +54,47 @@ pub proof fn only_one_receipt_answers_for_a_message(queue: Queue, a: Receipt, b:
 pub proof fn every_loan_has_a_deadline(queue: Queue, position: Int) {
   claim (queue.status(position) == :on_loan) == (queue.deadline(position) is not none)
 }
+
+pub type Call =
+  | add(Int, List<Text>, Text)
+  | lend(MonotonicTime)
+  | finish(Receipt)
+  | give_back(Receipt)
+  | set_deadline(Receipt, MonotonicTime)
+  | reclaim(MonotonicTime)
+  | retry(Int)
+  | discard(Int)
+
+// Once a loan has ended, its worker can't finish the message, whatever calls come in between.
+pub fn answer_too_late(edit queue: Queue, receipt: Receipt, calls: [Call]) {
+  proved require queue.has_issued(receipt) and not queue.is_open(receipt)
+  claim fails
+
+  for call in calls {
+    invariant queue.has_issued(receipt) and not queue.is_open(receipt)
+
+    make_call(edit queue, call) catch _ {}
+  }
+
+  queue.finish(receipt)
+}
+
+// A generic method is proved for the types that it's called with, so this calls each that edits.
+fn make_call(edit queue: Queue, call: Call) {
+  match call {
+    :add(position, keys, message) => queue.add(position, keys, message)
+    :lend(now) => _ = queue.lend(now)
+    :finish(receipt) => queue.finish(receipt)
+    :give_back(receipt) => queue.give_back(receipt)
+    :set_deadline(receipt, deadline) => queue.set_deadline(receipt, deadline)
+    :reclaim(now) => queue.reclaim(now)
+    :retry(position) => queue.retry(position)
+    :discard(position) => queue.discard(position)
+  }
+}
+
+// This does the same for the other functions that have claims.
+pub fn read_a_new_queue(start: Int, key: Text) -> (Int, List<Int>, Bool, MonotonicTime?) {
+  queue = Queue.new(start)
+  (queue.resume_position(), queue.set_aside(), queue.is_frozen(key), queue.next_deadline())
+}
