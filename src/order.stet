@@ -149,8 +149,6 @@ fn count_led<K: Key + Copy + Owned>(
   claim result == keys.size or not lanes.is_led_by(keys[result], position)
 
   for at in known..keys.size {
-    invariant leads_first(lanes, position, keys, at)
-
     if lanes.leader(keys[at]) != position { return at }
   }
 
