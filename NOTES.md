@@ -12,3 +12,12 @@
 4. The resume position never passes an unfinished message.
 5. No message is lost. One that isn't answered comes back after the timeout, and one that keeps failing is set aside, with its keys frozen.
 6. An answer to a loan that has ended changes nothing.
+
+## Other rules
+- A loan is overdue from the very moment of its deadline, but can be answered until `lend` or `reclaim` takes it back.
+- A timeout uses up an attempt, just as `give_back` does.
+- By default, the timeout is 30 seconds and a message has 5 attempts.
+- A message with no keys waits for nothing, and a key that's repeated in a message counts once.
+- A position can be any Int but the largest, which has none after it to resume from.
+- Only the keys of a message that's set aside are called frozen. A message that's waiting behind it still holds back later ones on its own other keys.
+- Attempts and freezes aren't saved. After a restart, a message that was set aside is read and tried again.
