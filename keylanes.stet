@@ -167,6 +167,9 @@ pub fn Queue.lend(edit self, now: MonotonicTime) -> Loan<T>? {
       and loan.attempt == before + 1
   }
 
+  // Whatever the options, a loan isn't overdue as it's made, unless time has run out altogether.
+  claim if result is some(loan) and now < MonotonicTime.distant_future() { now < loan.deadline }
+
   claim @has_same_messages(old self)
   claim every p: Int { result?.position == p or @has_aged(old self, p, now) }
 

@@ -134,6 +134,31 @@ test "a rebuilt queue refuses the receipts of the one that it replaced" {
   expect after.finish(stale) fails LoanEnded { position: 0 }
 }
 
+test "by default, a message has five attempts of 30 seconds each, and the source starts at 0" {
+  var queue = TextQueue.new()
+  expect queue.resume_position() == 0
+
+  queue.add(0, ["a"], "")
+  for attempt in 1..=5 {
+    loan = queue.next_loan((attempt - 1) * 30s)
+    expect loan.attempt == attempt and loan.deadline == at(attempt * 30s)
+  }
+
+  expect queue.lend(at(150s)) is none and queue.set_aside() == [0]
+}
+
+test "a timeout has to be positive, and a message has to have an attempt" {
+  expect Timeout.of(each(0s, -1us, -30s)) is none
+  expect AttemptLimit.of(each(0, -1)) is none
+}
+
+test "the least options still give a worker one loan that it can answer" {
+  var queue = queue_of(["a"], Options { timeout: 1us, max_attempts: 1 })
+  loan = queue.next_loan()
+  expect queue.lend(at(0s)) is none
+  expect queue.finish(loan.receipt) succeeds
+}
+
 const one_attempt = Options { max_attempts: 1 }
 
 test "timeouts and failures both use up attempts" {

@@ -55,6 +55,12 @@ pub proof fn every_loan_has_a_deadline(queue: Queue, position: Int) {
   claim (queue.status(position) == :on_loan) == (queue.deadline(position) is not none)
 }
 
+// Whatever the options, a message that's set aside has been lent.
+pub proof fn no_message_is_set_aside_untried(queue: Queue, position: Int) {
+  require queue.status(position) == :set_aside
+  claim queue.attempts(position) is some(attempts) and attempts >= 1
+}
+
 pub type Call =
   | add(Int, List<Text>, Text)
   | lend(MonotonicTime)
