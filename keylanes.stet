@@ -127,6 +127,7 @@ pub fn Queue.new(start: Int = 0, options: Options = Options {}) -> Queue<K, T> {
 // Adds the message that's at a position in the source. Positions have to rise, and may have gaps.
 pub fn Queue.add(edit self, position: Int, take keys: List<K>, take message: T) fails BadPosition {
   claim succeeds == (old @next_position <= position < Int.max_value())
+  claim (fails :out_of_order) == (position < old @next_position)
   claim if fails { identical(self, old self) }
   claim if succeeds {
     @next_position == position + 1
@@ -186,6 +187,7 @@ pub fn Queue.lend(edit self, now: MonotonicTime) -> Loan<T>? {
 // Answers a loan with success. The message is forgotten, and those behind it can go on.
 pub fn Queue.finish(edit self, receipt: Receipt) fails LoanEnded {
   claim succeeds == (old self).is_open(receipt)
+  claim if fails LoanEnded { position } { position == receipt.position }
   claim if fails { identical(self, old self) } else { not @has(receipt.position) }
 
   // Messages that share a key finish in the order that they arrived.
@@ -200,6 +202,7 @@ pub fn Queue.finish(edit self, receipt: Receipt) fails LoanEnded {
 // attempt. Either way it keeps its place on all its keys.
 pub fn Queue.give_back(edit self, receipt: Receipt) fails LoanEnded {
   claim succeeds == (old self).is_open(receipt)
+  claim if fails LoanEnded { position } { position == receipt.position }
   claim if fails {
     identical(self, old self)
   } else {
@@ -217,6 +220,7 @@ pub fn Queue.give_back(edit self, receipt: Receipt) fails LoanEnded {
 // Moves a loan's deadline, either way. A worker that needs more time calls this before it's due.
 pub fn Queue.set_deadline(edit self, receipt: Receipt, deadline: MonotonicTime) fails LoanEnded {
   claim succeeds == (old self).is_open(receipt)
+  claim if fails LoanEnded { position } { position == receipt.position }
   claim if fails { identical(self, old self) } else { @deadline(receipt.position) == deadline }
   claim @is_open(receipt) == succeeds
   claim @has_same_messages(old self)
@@ -251,6 +255,7 @@ pub fn Queue.reclaim(edit self, now: MonotonicTime) {
 // Makes a message that was set aside ready again, with all its attempts.
 pub fn Queue.retry(edit self, position: Int) fails NotSetAside {
   claim succeeds == ((old self).status(position) == :set_aside)
+  claim if fails NotSetAside { position: named } { named == position }
   claim if fails {
     identical(self, old self)
   } else {
@@ -270,6 +275,7 @@ pub fn Queue.retry(edit self, position: Int) fails NotSetAside {
 // behind it go on and the resume position can pass it. To keep it, save it before you call this.
 pub fn Queue.discard(edit self, position: Int) -> ignorable T fails NotSetAside {
   claim succeeds == ((old self).status(position) == :set_aside)
+  claim if fails NotSetAside { position: named } { named == position }
   claim if fails { identical(self, old self) } else { not @has(position) }
   claim if succeeds { identical(some(result), (old self).message(position)) }
   claim if succeeds { not (old self).is_behind_another(position) }

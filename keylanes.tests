@@ -215,3 +215,29 @@ test "only a message that's set aside can be retried or discarded" {
   expect queue.discard(position) fails NotSetAside { .. }
   expect queue.size() == 3
 }
+
+// Returns what a caller would log when the call fails.
+fn complaint_of<E: Shown>(call: fn() fails E) -> Text {
+  call() catch e { return "{e}" }
+  panic("the call didn't fail")
+}
+
+test "each refusal says what was wrong" {
+  var queue = TextQueue.new(start: 7)
+  queue.add(7, [], "")
+  receipt = queue.next_loan().receipt
+  queue.finish(receipt)
+
+  expect complaint_of(() => queue.add(7, [], ""))
+    == "the position is before the queue's start, or isn't after the last one added"
+  expect complaint_of(() => queue.add(Int.max_value(), [], ""))
+    == "the position is the largest Int, so there's none after it to resume from"
+
+  ended = "this loan of the message at 7 has already ended"
+  expect complaint_of(() => queue.finish(receipt)) == ended
+  expect complaint_of(() => queue.give_back(receipt)) == ended
+  expect complaint_of(() => queue.set_deadline(receipt, at(1s))) == ended
+
+  expect complaint_of(() => queue.retry(7)) == "there's no message set aside at 7"
+  expect complaint_of(() => queue.discard(9)) == "there's no message set aside at 9"
+}
