@@ -106,10 +106,11 @@ pub type Queue<K: Key + Copy + Owned, T: Copy + Owned> {
   }
   // Nothing skips a part of the source that hasn't been added.
   claim every pub method except [add] { @next_position == old @next_position }
+  claim every pub method except [add, finish, discard] { @size() == (old self).size() }
 
 // Returns an empty queue, for a source that will be read from `start` on.
 pub fn Queue.new(start: Int = 0, options: Options = Options {}) -> Queue<K, T> {
-  claim result.next_position == start and result.options == options
+  claim result.next_position == start and result.options == options and result.size() == 0
   claim every p: Int { not result.has(p) }
 
   Queue {
@@ -132,7 +133,9 @@ pub fn Queue.add(edit self, position: Int, take keys: List<K>, take message: T) 
   claim if succeeds {
     @next_position == position + 1
       and identical(@message(position), some(old message))
+      and (@keys(position) is some(kept) and identical(kept, old keys))
       and (every key: K { @has_key(position, key) == (old keys).has(key) })
+      and @size() == (old self).size() + 1
       and @status(position) is some(:waiting | :ready)
       and @attempts(position) == 0
   }
@@ -189,6 +192,7 @@ pub fn Queue.finish(edit self, receipt: Receipt) fails LoanEnded {
   claim succeeds == (old self).is_open(receipt)
   claim if fails LoanEnded { position } { position == receipt.position }
   claim if fails { identical(self, old self) } else { not @has(receipt.position) }
+  claim if succeeds { @size() == (old self).size() - 1 }
 
   // Messages that share a key finish in the order that they arrived.
   claim if succeeds { not (old self).is_behind_another(receipt.position) }
@@ -277,6 +281,7 @@ pub fn Queue.discard(edit self, position: Int) -> ignorable T fails NotSetAside 
   claim succeeds == ((old self).status(position) == :set_aside)
   claim if fails NotSetAside { position: named } { named == position }
   claim if fails { identical(self, old self) } else { not @has(position) }
+  claim if succeeds { @size() == (old self).size() - 1 }
   claim if succeeds { identical(some(result), (old self).message(position)) }
   claim if succeeds { not (old self).is_behind_another(position) }
   claim every p: Int { p == position or @is_same_or_cleared(old self, p) }
@@ -309,6 +314,7 @@ fn Queue.remove(edit self, position: Int) -> T {
 // Returns the positions of the messages that are set aside, oldest first.
 pub fn Queue.set_aside(self) -> List<Int> {
   claim every p: Int { result.has(p) == (@status(p) == :set_aside) }
+  claim every i in 1..result.size { result[i - 1] < result[i] }
 
   @aside.list()
 }
@@ -349,7 +355,11 @@ pub fn Queue.resume_position(self) -> Int {
 }
 
 // Returns the number of unfinished messages.
-pub fn Queue.size(self) -> Size { @entries.size }
+pub fn Queue.size(self) -> Size {
+  claim (result == 0) == every p: Int { not @has(p) }
+
+  @entries.size
+}
 
 // Returns whether there's an unfinished message at a position.
 pub fn Queue.has(self, position: Int) -> Bool { @entries.has(position) }
@@ -357,7 +367,14 @@ pub fn Queue.has(self, position: Int) -> Bool { @entries.has(position) }
 pub fn Queue.message(self, position: Int) -> read T? { @entries.get(position)?.message }
 
 // Returns a message's keys, as they were added.
-pub fn Queue.keys(self, position: Int) -> [K]? { @order.keys(position) }
+pub fn Queue.keys(self, position: Int) -> [K]? {
+  claim (result is not none) == @has(position)
+  claim every key: K {
+    @has_key(position, key) == (result is some(keys) and keys.has(key))
+  }
+
+  @order.keys(position)
+}
 
 // Returns how many times a message has been lent, since it was added or last retried.
 pub fn Queue.attempts(self, position: Int) -> Int? { @entries.get(position)?.attempts }
@@ -403,6 +420,7 @@ pub spec fn Queue.is_behind_another(self, position: Int) -> Bool {
 // Both queues have the same message at a position, with the same keys, or neither has one.
 pub spec fn Queue.has_same_message(self, other: Queue<K, T>, position: Int) -> Bool {
   identical(@message(position), other.message(position))
+    and identical(@keys(position), other.keys(position))
     and every key: K { @has_key(position, key) == other.has_key(position, key) }
 }
 

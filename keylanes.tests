@@ -189,6 +189,22 @@ test "a frozen key delays only the messages that are linked to it" {
   expect queue.resume_position() == 0
 }
 
+test "messages that are set aside are listed oldest first, whichever failed first" {
+  var queue = queue_of(["a", "b", "c"], one_attempt)
+  receipts = List.filled_by(3, _ => queue.next_loan().receipt)
+  for position in [2, 0, 1] { queue.give_back(receipts[position]) }
+  expect queue.set_aside() == [0, 1, 2] and queue.size() == 3
+}
+
+test "a message's keys are kept as they were added, until it finishes" {
+  var queue = queue_of(["bab", ""])
+  expect queue.keys(0) is some(["b", "a", "b"]) and queue.keys(1) is some([])
+  expect queue.keys(2) is none
+
+  queue.finish(queue.next_loan().receipt)
+  expect queue.keys(0) is none
+}
+
 test "a message that's retried goes first, with all its attempts" {
   var queue = queue_of(["a", "a"], one_attempt)
   first = queue.next_loan()

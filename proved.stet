@@ -102,5 +102,6 @@ fn make_call(edit queue: Queue, call: Call) {
 // This does the same for the other functions that have claims.
 pub fn read_a_new_queue(start: Int, key: Text) -> (Int, List<Int>, Bool, MonotonicTime?) {
   queue = Queue.new(start)
+  _ = (queue.size(), queue.keys(start))
   (queue.resume_position(), queue.set_aside(), queue.is_frozen(key), queue.next_deadline())
 }

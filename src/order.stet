@@ -52,6 +52,8 @@ pub fn Order.add(edit self, position: Int, take keys: List<K>) -> Bool {
     }
   }
 
+  claim @keys(position) is some(kept) and identical(kept, old keys)
+  claim every p: Int { p == position or identical(@keys(p), (old self).keys(p)) }
   claim result == @is_clear(position)
   claim every p: Int { p == position or @is_clear(p) == (old self).is_clear(p) }
 
@@ -83,6 +85,7 @@ pub fn Order.remove(edit self, position: Int) -> List<Int> {
     }
   }
 
+  claim every p: Int { p == position or identical(@keys(p), (old self).keys(p)) }
   claim every p: Int {
     result.has(p) == (@is_clear(p) and not (old self).is_clear(p))
   }

@@ -25,7 +25,9 @@ pub fn Positions.oldest(self) -> Int? {
 // Returns the positions, oldest first.
 pub fn Positions.list(self) -> List<Int> {
   claim every position: Int { result.has(position) == @has(position) }
+  claim every i in 1..result.size { result[i - 1] < result[i] }
 
+  proof @members.is_ascending_when_valid()
   @members.keys()
 }
 
