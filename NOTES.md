@@ -4,6 +4,7 @@
 - **What ends a freeze?** The spec doesn't say. Here the caller either retries the message that was set aside, or discards it. A discarded message counts as finished.
 - **Does a message that's set aside hold back the resume position?** Here it does, since it's unfinished and a restart would otherwise lose it.
 - **Is a message still "on loan" after its timeout, if its worker is still running?** Here it isn't, once the queue has taken it back. The queue refuses that worker's answer, but can't stop its work.
+- **May the package need a grant?** Two queues with the same history can only tell their receipts apart by something from outside. Here `Queue.new` draws a random id, so that the default is safe, and its callers have to grant `Random.bytes`. `Queue.with_id` needs no grant, and trusts its caller's id.
 
 ## Rules that must always hold
 1. Two messages that share a key are never on loan together.
@@ -12,6 +13,7 @@
 4. The resume position never passes an unfinished message.
 5. No message is lost. One that isn't answered comes back after the timeout, and one that keeps failing is set aside, with its keys frozen.
 6. An answer to a loan that has ended changes nothing.
+7. Nor does an answer with the receipt of a queue that has another id.
 
 ## Other rules
 - A loan is overdue from the very moment of its deadline, but can be answered until `lend` or `reclaim` takes it back.

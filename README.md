@@ -1,7 +1,7 @@
 # keylanes
 A work queue that lends unrelated messages in parallel, and keeps those that share any key in order, through timeouts and redeliveries. It's for a consumer of a log or a stream that wants many workers, but mustn't reorder changes to the same thing.
 
-Add it to your project with `stet add DIR local/keylanes`, where DIR is this folder.
+Add it to your project with `stet add DIR local/keylanes`, where DIR is this folder. `Queue.new` draws a random id, so put the line `may use Random.bytes` under the package's entry in package.stet. To do without that grant, as in a constant or a field's default, call `Queue.with_id` and choose the id yourself.
 
 ```stet
 import local/keylanes { Options, Queue }
@@ -39,10 +39,12 @@ The queue is a plain value that never waits or reads the clock. To have tasks sh
 | `resume_position()` | Returns the position of the oldest unfinished message, or else the one after the last that was added. Save it, and after a restart pass it as `start` and read from there. |
 | `size()`, and `has`, `status`, `message`, `keys`, `attempts` and `deadline` of a position | Describe the unfinished messages. |
 | `is_open(receipt)` | Says whether a loan can still be answered. |
+| `id()` | Returns the queue's id, which each of its receipts has as `queue_id`. |
 
 ## What your program has to handle
 - **Work can be repeated.** A message may be lent again after its work was done. After a restart, you'll also read again the messages past the resume position that had finished.
 - **A timeout doesn't stop a worker.** Once a loan is taken back, answering it fails with `LoanEnded`, but its worker may still be running. So end the work by `loan.deadline`, or move the deadline.
+- **A receipt is only for its own queue.** Any other refuses it with `LoanEnded`, unless the two have the same id. Those that do can mistake each other's receipts for their own, and finish a message whose worker never answered. So never give `with_id` the same id twice, even for a queue that replaces another. A copy of a queue has its id too, so lend from only one of the two.
 - **A message that's set aside stays until you retry or discard it.** It holds back the resume position too, so watch `set_aside()`.
 - **There's no limit on the backlog,** since messages behind a frozen key could fill any limit and stop all the rest. To bound memory, pause your reader when `size()` is large.
 - **Each loan copies its message.** Wrap a large one in `Frozen`.

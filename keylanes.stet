@@ -2,14 +2,15 @@
 // order.
 //
 // Add each message with its position in the source, lend messages to workers, and answer each loan
-// with its receipt. The queue does no input or output and never waits, so the caller passes it
-// the time.
+// with its receipt. Once it's made, the queue does no input or output and never waits, so the
+// caller passes it the time.
 
 pub module
 
 // A panic in a queue that tasks share would end the whole program.
 must only panic explicitly
 
+import clock { random_id }
 import ./src/loans { Loans }
 import ./src/order { Order }
 import ./src/positions { Positions }
@@ -46,6 +47,7 @@ BadPosition is Shown {
   }
 }
 
+// The receipt isn't for any of this queue's open loans. It may also be another queue's.
 pub data LoanEnded { position: Int }
 
 LoanEnded is Shown {
@@ -86,9 +88,9 @@ pub type Queue<K: Key + Copy + Owned, T: Copy + Owned> {
     0 <= entry.attempts <= @options.max_attempts
       and (@loans.has(p) or @aside.has(p) == (entry.attempts == @options.max_attempts))
   }
-  // No call moves the resume position back, changes the options or revives a receipt.
+  // No call moves the resume position back, changes the id or the options, or revives a receipt.
   claim every pub method { @resume_position() >= (old self).resume_position() }
-  claim every pub method { @options == old @options }
+  claim every pub method { @id() == (old self).id() and @options == old @options }
   claim every pub method {
     every receipt: Receipt {
       if (old self).has_issued(receipt) {
@@ -108,8 +110,19 @@ pub type Queue<K: Key + Copy + Owned, T: Copy + Owned> {
   claim every pub method except [add] { @next_position == old @next_position }
   claim every pub method except [add, finish, discard] { @size() == (old self).size() }
 
-// Returns an empty queue, for a source that will be read from `start` on.
-pub fn Queue.new(start: Int = 0, options: Options = Options {}) -> Queue<K, T> {
+// Returns an empty queue, for a source that will be read from `start` on. It gets a random id, so
+// that it refuses the receipts of other queues.
+pub fn Queue.new(start: Int = 0, options: Options = Options {}) -> Queue<K, T> uses Random.bytes {
+  claim result.next_position == start and result.options == options and result.size() == 0
+  claim every p: Int { not result.has(p) }
+
+  Queue.with_id(random_id(Int.max_value()), start, options)
+}
+
+// Does the same without random numbers. Two queues that have the same id can mistake each other's
+// receipts for their own, so give each a new one, even if it replaces another.
+pub fn Queue.with_id(id: Int, start: Int = 0, options: Options = Options {}) -> Queue<K, T> {
+  claim result.id() == id
   claim result.next_position == start and result.options == options and result.size() == 0
   claim every p: Int { not result.has(p) }
 
@@ -120,7 +133,7 @@ pub fn Queue.new(start: Int = 0, options: Options = Options {}) -> Queue<K, T> {
     order: Order.new(),
     unfinished: Positions.new(),
     ready: Positions.new(),
-    loans: Loans.new(),
+    loans: Loans.new(id),
     aside: Positions.new(),
   }
 }
@@ -163,6 +176,7 @@ pub fn Queue.lend(edit self, now: MonotonicTime) -> Loan<T>? {
       and @is_open(loan.receipt)
       and not (old self).has_issued(loan.receipt)
       and loan.receipt.position == loan.position
+      and loan.receipt.queue_id == @id()
       and identical(some(loan.message), @message(loan.position))
       and loan.deadline == now + @options.timeout
       and @deadline(loan.position) == loan.deadline
@@ -244,6 +258,7 @@ pub fn Queue.reclaim(edit self, now: MonotonicTime) {
   while @loans.earliest() is some((deadline, position)) and deadline <= now {
     invariant every p: Int { @status_at(p, now) == (old self).status_at(p, now) }
     invariant every p: Int { not @loans.has(p) or @deadline(p) == (old self).deadline(p) }
+    invariant @id() == (old self).id()
     invariant every r: Receipt {
       @has_issued(r) == (old self).has_issued(r)
         and @is_open(r) == ((old self).is_open(r) and @loans.has(r.position))
@@ -353,6 +368,9 @@ pub fn Queue.resume_position(self) -> Int {
 
   @unfinished.oldest() else @next_position
 }
+
+// Returns the id that this queue's receipts have as their `queue_id`.
+pub fn Queue.id(self) -> Int { @loans.queue_id }
 
 // Returns the number of unfinished messages.
 pub fn Queue.size(self) -> Size {

@@ -134,6 +134,38 @@ test "a rebuilt queue refuses the receipts of the one that it replaced" {
   expect after.finish(stale) fails LoanEnded { position: 0 }
 }
 
+test "a queue refuses another's receipt, even for the same position at the same time" {
+  var first = queue_of(["a"]), second = queue_of(["a"])
+  foreign = first.next_loan().receipt
+  own = second.next_loan().receipt
+  expect second.finish(foreign) fails LoanEnded { position: 0 }
+  expect second.give_back(foreign) fails LoanEnded { position: 0 }
+  expect second.set_deadline(foreign, at(1h)) fails LoanEnded { position: 0 }
+  expect second.resume_position() == 0 and second.deadline(0) == at(30s)
+  expect second.is_open(own) and not second.is_open(foreign) and first.is_open(foreign)
+}
+
+test "queues that are given different ids refuse each other's receipts" {
+  var first = TextQueue.with_id(1, start: 4), second = TextQueue.with_id(2, start: 4)
+  first.add(4, ["a"], "")
+  second.add(4, ["a"], "")
+  foreign = first.next_loan().receipt
+  own = second.next_loan().receipt
+  expect foreign.queue_id == 1 and own.queue_id == 2 and second.id() == 2
+  expect second.finish(foreign) fails LoanEnded { position: 4 }
+  expect second.finish(own) succeeds
+}
+
+test "a copy of a queue takes the receipts from before it was made, but not from a later time" {
+  var original = queue_of(["a", "b"])
+  shared_loan = original.next_loan()
+  var duplicate = copy original
+  later = original.next_loan(1ms)
+  _ = duplicate.next_loan(2ms)
+  expect duplicate.finish(later.receipt) fails LoanEnded { position: 1 }
+  expect duplicate.finish(shared_loan.receipt) succeeds
+}
+
 test "by default, a message has five attempts of 30 seconds each, and the source starts at 0" {
   var queue = TextQueue.new()
   expect queue.resume_position() == 0

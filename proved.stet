@@ -51,6 +51,16 @@ pub proof fn only_one_receipt_answers_for_a_message(queue: Queue, a: Receipt, b:
   claim if queue.is_open(b) and b.position == a.position { a == b }
 }
 
+// Every answer is refused unless its receipt is open, so no worker can answer the wrong queue.
+pub proof fn a_receipt_is_only_open_in_its_own_queue(
+  lender: Queue,
+  other: Queue,
+  receipt: Receipt,
+) {
+  require lender.id() != other.id(), lender.has_issued(receipt)
+  claim not other.is_open(receipt)
+}
+
 pub proof fn every_loan_has_a_deadline(queue: Queue, position: Int) {
   claim (queue.status(position) == :on_loan) == (queue.deadline(position) is not none)
 }

@@ -2,30 +2,40 @@
 
 import sorted { SortedMap }
 
-// Names one loan of one message. Use it only with the queue that it came from. It has the time of
-// the loan too, so that a queue that's rebuilt after a rewind refuses its forerunner's receipts.
-pub type Receipt { pub readonly position: Int, number: Int, lent_at: MonotonicTime }
+// Names one loan of one message by one queue. A copy of a queue has the same id, so the time of the
+// loan is here too, to tell apart most of the loans that the two make afterward.
+pub type Receipt {
+  pub readonly position: Int,
+  pub readonly queue_id: Int,
+  number: Int,
+  lent_at: MonotonicTime,
+}
 
 Receipt is Equal
 
 type Terms { receipt: Receipt, deadline: MonotonicTime }
 
 pub type Loans {
+  pub readonly queue_id: Int,
   terms: Map<Int, Terms>,
   by_deadline: SortedMap<(MonotonicTime, Int), ()>,
   opened: Int,
 }
   claim every position, terms in @terms {
-    terms.receipt.position == position and terms.receipt.number < @opened
+    terms.receipt.position == position
+      and terms.receipt.queue_id == @queue_id
+      and terms.receipt.number < @opened
   }
   claim @by_deadline.is_valid()
   claim every position, terms in @terms { @by_deadline.has((terms.deadline, position)) }
   claim every entry in @by_deadline.entries() { @terms.get(entry.key.1)?.deadline == entry.key.0 }
+  claim every pub method { @queue_id == old @queue_id }
 
-pub fn Loans.new() -> Loans {
+pub fn Loans.new(queue_id: Int) -> Loans {
+  claim result.queue_id == queue_id
   claim every position: Int { not result.has(position) }
 
-  Loans { terms: Map(), by_deadline: SortedMap.new(), opened: 0 }
+  Loans { queue_id, terms: Map(), by_deadline: SortedMap.new(), opened: 0 }
 }
 
 pub fn Loans.has(self, position: Int) -> Bool { @terms.has(position) }
@@ -61,7 +71,7 @@ pub fn Loans.open(
   claim every r: Receipt { @is_open(r) == ((old self).is_open(r) or r == result) }
   claim @opened > old @opened
 
-  receipt = Receipt { position, number: @opened, lent_at: now }
+  receipt = Receipt { position, queue_id: @queue_id, number: @opened, lent_at: now }
   @opened += 1
   @terms[position] = Terms { receipt, deadline }
   _ = @by_deadline.put((deadline, position), ())
@@ -100,4 +110,6 @@ pub fn Loans.close(edit self, position: Int) {
 
 pub spec fn Loans.count(self) -> Int { @terms.size }
 
-pub spec fn Loans.may_have_issued(self, receipt: Receipt) -> Bool { receipt.number < @opened }
+pub spec fn Loans.may_have_issued(self, receipt: Receipt) -> Bool {
+  receipt.queue_id == @queue_id and receipt.number < @opened
+}

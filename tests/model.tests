@@ -54,7 +54,7 @@ fn Model.reclaim(edit self, now: MonotonicTime) {
 
 // The queue and its model, which take each step together.
 type Pair {
-  queue: Queue<Label, Text> = Queue.new(0, Options { timeout, max_attempts }),
+  queue: Queue<Label, Text> = Queue.with_id(0, 0, Options { timeout, max_attempts }),
   model: Model = Model {},
   receipts: List<Receipt> = [],
   now: MonotonicTime = MonotonicTime.distant_past(),
