@@ -109,6 +109,20 @@ pub type Queue<K: Key + Copy + Owned, T: Copy + Owned> {
   // Nothing skips a part of the source that hasn't been added.
   claim every pub method except [add] { @next_position == old @next_position }
   claim every pub method except [add, finish, discard] { @size() == (old self).size() }
+  // Only these two calls let a message go, or the resume position move past one.
+  claim every pub method except [finish, discard] {
+    every p: Int {
+      if (old self).has(p) { @has_same_message(old self, p) and @resume_position() <= p }
+    }
+  }
+  // Whichever call lets it go, it was on loan or set aside, and overtakes nothing on its keys.
+  claim every pub method {
+    every p: Int {
+      if (old self).has(p) and not @has(p) {
+        (old self).status(p) is some(:on_loan | :set_aside) and not (old self).is_behind_another(p)
+      }
+    }
+  }
 
 // Returns an empty queue, for a source that will be read from `start` on. It gets a random id, so
 // that it refuses the receipts of other queues.

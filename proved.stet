@@ -97,6 +97,8 @@ pub fn answer_too_late(edit queue: Queue, receipt: Receipt, calls: [Call]) {
 
 // A generic method is proved for the types that it's called with, so this calls each that edits.
 fn make_call(edit queue: Queue, call: Call) {
+  claim terminates
+
   match call {
     :add(position, keys, message) => queue.add(position, keys, message)
     :lend(now) => _ = queue.lend(now)
