@@ -210,7 +210,8 @@ pub fn Queue.lend(edit self, now: MonotonicTime) -> Loan<T>? {
   @ready.remove(position)
   deadline = now + @options.timeout
   receipt = @loans.open(position, now, deadline)
-  edit entry = @entries[position]
+  prove @entries.has(position)  // This rules out the panic.
+  edit entry = @entry(position)
   entry.attempts += 1
   Loan { receipt, position, message: entry.message, attempt: entry.attempts, deadline }
 }
@@ -300,7 +301,8 @@ pub fn Queue.retry(edit self, position: Int) fails NotSetAside {
 
   if not @aside.has(position) { fail NotSetAside { position } }
   @aside.remove(position)
-  @entries[position].attempts = 0
+  prove @entries.has(position)  // This rules out the panic.
+  @entry(position).attempts = 0
   @ready.add(position)
 }
 
@@ -319,12 +321,19 @@ pub fn Queue.discard(edit self, position: Int) -> ignorable T fails NotSetAside 
   @remove(position)
 }
 
+// A user's release checks generic code's guards without its claims, and would reject a plain index.
+// So this panics explicitly, and each caller proves that it won't.
+fn Queue.entry(self, position: Int) -> edit Entry<T> {
+  @entries.get(position) else panic("an unfinished message has an entry")
+}
+
 // Ends a loan that has failed.
 fn Queue.take_back(edit self, position: Int) {
   proved require @loans.has(position)
 
   @loans.close(position)
-  is_used_up = @entries[position].attempts >= @options.max_attempts
+  prove @entries.has(position)  // This rules out the panic.
+  is_used_up = @entry(position).attempts >= @options.max_attempts
   if is_used_up { @aside.add(position) } else { @ready.add(position) }
 }
 
@@ -336,6 +345,7 @@ fn Queue.remove(edit self, position: Int) -> T {
   @aside.remove(position)
   @unfinished.remove(position)
   @ready.add_all(@order.remove(position))
+  prove @entries.has(position)  // This rules out the panic.
   entry = @entries.swap_remove(position) else panic("a message that was lent has an entry")
   entry.message
 }

@@ -14,13 +14,14 @@ pub fn Lanes.new() -> Lanes<K> {
 
 // Returns the oldest position in a key's lane.
 pub fn Lanes.leader(self, key: K) -> Int? {
+  claim never panics
   claim if result is some(first) { @holds(key, first) }
   claim every position: Int {
     if @holds(key, position) { result is some(first) and first <= position }
   }
 
   lane = try @by_key.get(key)
-  lane[0]
+  lane.first()
 }
 
 // Adds a position to the back of a lane, unless it's already there.
@@ -45,6 +46,7 @@ pub fn Lanes.leave(edit self, key: K, position: Int) {
     if @holds(key, other) { other >= position }
   }
 
+  claim never panics
   claim every k: K {
     every p: Int {
       @holds(k, p) == ((old self).holds(k, p) and not (k == key and p == position))
@@ -53,7 +55,7 @@ pub fn Lanes.leave(edit self, key: K, position: Int) {
 
   edit lane = @by_key.get(key) else return
   prove (old self).holds(key, lane[0])
-  if lane[0] == position { lane.pop_front() }
+  if lane.first() == position { lane.pop_front() }
   if lane.is_empty() { @by_key.swap_remove(key) }
 }
 

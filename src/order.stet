@@ -78,6 +78,7 @@ pub fn Order.add(edit self, position: Int, take keys: List<K>) -> Bool {
 // Removes a clear message, and returns the ones that were waiting only for it.
 pub fn Order.remove(edit self, position: Int) -> List<Int> {
   proved require @is_clear(position)
+  claim never panics
   claim every p: Int { @has(p) == ((old self).has(p) and p != position) }
   claim every p: Int {
     every key: K {
@@ -129,7 +130,7 @@ pub fn Order.remove(edit self, position: Int) -> List<Int> {
     }
 
     next = @lanes.leader(key) else continue
-    edit member = @members[next]
+    edit member = @members.get(next) else panic("a lane only has members")
     if member.led == member.keys.size { continue }
     member.led = count_led(@lanes, next, member.keys, member.led)
     if member.led == member.keys.size { cleared.push(next) }
