@@ -1,17 +1,31 @@
-// Times the queue on large loads of awkward shapes. A cost that grew with the backlog, or with the
-// square of a message's keys, would make one of them take minutes.
+// Times the queue on large loads of awkward shapes. It fails if a message costs much more in a
+// large load than in a small one, as it would if the cost grew with the backlog, or with the square
+// of a message's keys.
 
 import keylanes { Options, Queue }
 import random
 
-const count = 500_000
+const large = 500_000
+const small = 5_000
+
+// A cost that grew with the load would be a hundred times as much. The rest is room for the
+// processor's caches, and for a busy machine.
+const max_slowdown = 20
 
 type Work = Queue<Int, Int>
 
-type WrongCount { load: Text, finished: Int }
+type WrongCount { load: Text, finished: Int, count: Int }
 
 WrongCount is Shown {
-  fn text(self) -> LogLine { "{@load}: {@finished} of {count} messages finished" }
+  fn text(self) -> LogLine { "{@load}: {@finished} of {@count} messages finished" }
+}
+
+type TooSlow { load: Text, slowdown: Int }
+
+TooSlow is Shown {
+  fn text(self) -> LogLine {
+    "{@load}: a message costs {@slowdown} times as much in a large load"
+  }
 }
 
 fn finish_all(edit queue: Work, now: MonotonicTime) -> Int {
@@ -24,14 +38,14 @@ fn finish_all(edit queue: Work, now: MonotonicTime) -> Int {
   finished
 }
 
-fn backlog(now: MonotonicTime, keys_of: fn(Int) -> List<Int>) -> Int {
+fn backlog(count: Int, now: MonotonicTime, keys_of: fn(Int) -> List<Int>) -> Int {
   var queue = Work.new()
   for position in 0..count { queue.add(position, keys_of(position), position) }
   finish_all(edit queue, now)
 }
 
 // The reader stays at most a thousand messages ahead of the workers.
-fn steady(now: MonotonicTime) -> Int {
+fn steady(count: Int, now: MonotonicTime) -> Int {
   var queue = Work.new(), rng = random.new(1), finished = 0
   for position in 0..count {
     queue.add(position, [rng.below(1000), rng.below(1000)], position)
@@ -42,15 +56,15 @@ fn steady(now: MonotonicTime) -> Int {
 }
 
 // The last message has the key of every other.
-fn wide(now: MonotonicTime) -> Int {
-  backlog(now, position => if position < count - 1 {
+fn wide(count: Int, now: MonotonicTime) -> Int {
+  backlog(count, now, position => if position < count - 1 {
     [position]
   } else {
     List.filled_by(position, i => i)
   })
 }
 
-fn all_time_out(now: MonotonicTime) -> Int {
+fn all_time_out(count: Int, now: MonotonicTime) -> Int {
   var queue = Work.new()
   for position in 0..count {
     queue.add(position, [position], position)
@@ -61,7 +75,7 @@ fn all_time_out(now: MonotonicTime) -> Int {
 }
 
 // Each message that can go on arrives just after one that's stuck behind a frozen key.
-fn past_a_frozen_key(now: MonotonicTime) -> Int {
+fn past_a_frozen_key(count: Int, now: MonotonicTime) -> Int {
   var queue = Work.new(options: Options { max_attempts: 1 }), finished = 0
   queue.add(0, [0], 0)
   if queue.lend(now) is some(loan) { queue.give_back(loan.receipt) }
@@ -74,19 +88,52 @@ fn past_a_frozen_key(now: MonotonicTime) -> Int {
   finished
 }
 
-fn measure<E>(load: Str, run: fn(MonotonicTime) -> Int fails E) fails E | WrongCount {
-  start = Clock.monotonic()
-  finished = run(start)
-  if finished != count { fail WrongCount { load, finished } }
-  Console.print("{load}: {(Clock.monotonic() - start).micros() * 1000 / count} ns a message")
+fn all_set_aside(count: Int, now: MonotonicTime) -> Int {
+  var queue = Work.new(options: Options { max_attempts: 1 })
+  for position in 0..count {
+    queue.add(position, [position], position)
+    if queue.lend(now) is some(loan) { queue.give_back(loan.receipt) }
+  }
+
+  for key in 0..count {
+    if queue.is_frozen(key) { queue.retry(key) }
+  }
+
+  finish_all(edit queue, now)
 }
+
+// Returns the time that `large` messages take, in loads of `count`.
+fn time<E>(load: Str, count: Int, run: fn(Int, MonotonicTime) -> Int fails E) -> Duration
+    fails E | WrongCount {
+  start = Clock.monotonic()
+  for _ in 0..large / count {
+    finished = run(count, start)
+    if finished != count { fail WrongCount { load, finished, count } }
+  }
+
+  Clock.monotonic() - start
+}
+
+fn measure<E>(load: Str, run: fn(Int, MonotonicTime) -> Int fails E)
+    fails E | WrongCount | TooSlow {
+  in_small_loads = time(load, small, run)
+  in_one_load = time(load, large, run)
+  slowdown = in_one_load / in_small_loads
+  if slowdown >= max_slowdown { fail TooSlow { load, slowdown } }
+  Console.print(
+    "{load}: {ns_each(in_one_load)} ns a message, or {ns_each(in_small_loads)} in small loads"
+  )
+}
+
+fn ns_each(total: Duration) -> Int { total.micros() * 1000 / large }
 
 fn main() {
   measure("a steady stream", steady)
-  measure("a backlog on one key", now => backlog(now, _ => [0]))
-  measure("a backlog on separate keys", now => backlog(now, position => [position]))
-  measure("a chain of keys", now => backlog(now, position => [position, position + 1]))
+  measure("a backlog on one key", (count, now) => backlog(count, now, _ => [0]))
+  measure("a backlog on separate keys", (count, now) => backlog(count, now, p => [p]))
+  measure("a chain of keys", (count, now) => backlog(count, now, p => [p, p + 1]))
   measure("one message with every key", wide)
   measure("every loan times out", all_time_out)
   measure("past a frozen key", past_a_frozen_key)
+  measure("every message is set aside and retried", all_set_aside)
 }
