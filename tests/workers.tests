@@ -59,7 +59,12 @@ fn read_source() {
   for position, message in source {
     Work.add(position, message.bytes, message)
     _ = tasks.sleep(Sim.below(3) * 100ms)
+
+    // The source repeats itself, and the message mustn't get in again even if it has finished.
+    expect Work.add(position, message.bytes, message) fails :out_of_order
   }
+
+  expect Work.add(Int.max_value(), [], "") fails :too_large
 }
 
 fn run_worker(until: MonotonicTime) {
