@@ -49,16 +49,33 @@ The queue is a plain value that never waits or reads the clock. To have tasks sh
 - **There's no limit on the backlog,** since messages behind a frozen key could fill any limit and stop all the rest. To bound memory, pause your reader when `size()` is large.
 - **Each loan copies its message.** Wrap a large one in `Frozen`.
 
-A message with a few Int keys takes under a microsecond from `add` to `finish`, with a backlog of half a million (test/scale.stet).
+A message with a few Int keys takes about a microsecond from `add` to `finish`, with a backlog of half a million (test/scale.stet).
 
 ## What's proved
 - Two messages that share a key are never on loan together, and a message can't be finished or discarded while an earlier one that shares a key is unfinished.
 - A message waits exactly when an earlier, unfinished one shares a key with it, and `lend` returns the oldest that's ready. So whatever is frozen, a group of messages that isn't linked to it always has one that's ready or on loan.
 - The resume position is exactly as the table says. It never passes an unfinished message, and never moves back.
-- A message and its keys stay in the queue until it's finished or discarded.
-- `lend` and `reclaim` take back exactly the loans that are overdue. A message is set aside exactly when its last attempt fails, and `is_frozen` is true of just those messages' keys.
-- A message has at most one open receipt. One that has ended never opens again, and answering with it changes nothing.
+- A message stays in the queue until it's finished or discarded, and `keys` returns its keys just as they were added. `size` starts at 0, and goes up or down by one only as a message is added or leaves.
+- `lend` and `reclaim` take back exactly the loans that are overdue. No loan is overdue as it's made, unless `now` is `distant_future()`.
+- A message is set aside exactly when its last attempt fails, and never before it has been lent. `set_aside()` lists just those messages, once each and oldest first, and `is_frozen` is true of just their keys.
+- A message has at most one open receipt, and an answer is accepted exactly when its receipt is open. One that has ended never opens again, and one from a queue with another id is never open.
+- A call that's refused changes nothing, and its failure has the right cause or position.
+- Each call that edits the queue comes to an end. None of the package's lookups fails, and none of its calls of `panic` is reached.
 
-The claims are in keylanes.stet and proved.stet. They're proved for Text keys and a sample type of message, and rely on the claims of Stet's own collections.
+The claims are in keylanes.stet and proved.stet, and those that they rest on are in src/.
 
-These are only tested: other types of key and message, `size`, `keys`, the order of `set_aside()`, speed, tasks that share a queue, and that a rebuilt queue refuses the receipts of loans that the old one made at an earlier time. The tests compare the queue with a plain model, and simulate workers that race. That the options are in range is checked at run time.
+### Where the proofs stop
+- They're for Text keys and messages, and rely on the claims of Stet's own collections.
+- They're about one call at a time. They say that a message is ready, and not that your workers will ever ask for it, or that they stop when a loan ends.
+- They say nothing of two queues that have the same id, such as a queue and its copy.
+- They don't rule out a panic when memory runs out, or after 2^63 loans.
+
+### What's only tested
+- Other types of key and message. One test compares the queue with a plain model, and test/release.sh releases a program that has types of its own.
+- That `Queue.new` gives each queue a different id. It's random, so two match by chance about once in 2^63.
+- That no message is skipped or reordered when a consumer crashes and resumes, while its old workers still answer.
+- Tasks that share a queue, in a simulation of workers that race.
+- The default options, and the words of each failure.
+- That a message doesn't cost much more as the backlog grows.
+
+That a timeout is positive, and that a message has at least one attempt, are checked at run time.
