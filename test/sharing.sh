@@ -1,0 +1,16 @@
+#!/bin/sh
+# Checks that tasks can share a queue and still make every call, including any that's added later.
+set -eu
+
+methods=$(sed -nE 's/^pub fn Queue\.([a-z0-9_]+)(<.*>)?\(((edit |take )?self\b.*)?$/\1/p' \
+  keylanes.stet | paste -sd, -)
+
+mkdir -p tmp
+trap 'rm -f tmp/sharing.stet' EXIT
+cat > tmp/sharing.stet <<END
+import keylanes { Queue }
+
+pub shared port Work = Queue<Text, Text> { $methods }
+END
+
+stet check tmp/sharing.stet
