@@ -35,7 +35,7 @@ The queue is a plain value that never waits or reads the clock. To have tasks sh
 | `reclaim(now)` | Takes back overdue loans, without lending. |
 | `set_aside()`, `is_frozen(key)` | Say which messages are set aside, and whether one of them has a key. |
 | `retry(position)` | Gives a message that's set aside all its attempts again. |
-| `discard(position)` | Gives up on one, and returns it. It counts as finished. |
+| `discard(position)` | Gives up on one, and returns it. It counts as finished, so to keep it, save its `message` first. |
 | `resume_position()` | Returns the position of the oldest unfinished message, or else the one after the last that was added. Save it, and after a restart pass it as `start` and read from there. |
 | `size()`, and `has`, `status`, `message`, `keys`, `attempts` and `deadline` of a position | Describe the unfinished messages. |
 | `is_open(receipt)` | Says whether a loan can still be answered. |
@@ -47,7 +47,7 @@ The queue is a plain value that never waits or reads the clock. To have tasks sh
 - **A receipt is only for its own queue.** Any other refuses it with `LoanEnded`, unless the two have the same id. Those that do can mistake each other's receipts for their own, and finish a message whose worker never answered. So never give `with_id` the same id twice, even for a queue that replaces another. A copy of a queue has its id too, so lend from only one of the two.
 - **A message that's set aside stays until you retry or discard it.** It holds back the resume position too, so watch `set_aside()`.
 - **There's no limit on the backlog,** since messages behind a frozen key could fill any limit and stop all the rest. To bound memory, pause your reader when `size()` is large.
-- **Each loan copies its message.** Wrap a large one in `Frozen`.
+- **Each loan copies its message,** and so does a call of `message`. Wrap a large one in `Frozen`.
 
 A message with a few Int keys takes about a microsecond from `add` to `finish`, with a backlog of half a million (test/scale.stet).
 

@@ -406,10 +406,11 @@ pub fn Queue.size(self) -> Size {
 // Returns whether there's an unfinished message at a position.
 pub fn Queue.has(self, position: Int) -> Bool { @entries.has(position) }
 
-pub fn Queue.message(self, position: Int) -> read T? { @entries.get(position)?.message }
+// Returns a copy of a message, since a borrow couldn't be returned through a shared port.
+pub fn Queue.message(self, position: Int) -> T? { @entries.get(position)?.message }
 
-// Returns a message's keys, as they were added.
-pub fn Queue.keys(self, position: Int) -> [K]? {
+// Returns a copy of a message's keys, as they were added.
+pub fn Queue.keys(self, position: Int) -> List<K>? {
   claim (result is not none) == @has(position)
   claim every key: K {
     @has_key(position, key) == (result is some(keys) and keys.has(key))
