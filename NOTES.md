@@ -5,6 +5,7 @@
 - **Does a message that's set aside hold back the resume position?** Here it does, since it's unfinished and a restart would otherwise lose it.
 - **Is a message still "on loan" after its timeout, if its worker is still running?** Here it isn't, once the queue has taken it back. The queue refuses that worker's answer, but can't stop its work.
 - **May the package need a grant?** Two queues with the same history can only tell their receipts apart by something from outside. Here `Queue.new` draws a random id, so that the default is safe, and its callers have to grant `Random.bytes`. `Queue.with_id` needs no grant, and trusts its caller's id.
+- **May a queue be copied?** Here it may, and the copy has the same id. So the queues of `List.filled(n, Queue.new())` can accept each other's receipts, and an answer that goes to the wrong one finishes a message whose worker never answered. If Queue were a `unique type`, that line wouldn't compile, but a caller could no longer take a snapshot of a queue, or keep one in `shared_state`.
 
 ## Rules that must always hold
 1. Two messages that share a key are never on loan together.

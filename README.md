@@ -1,7 +1,7 @@
 # keylanes
 A work queue that lends unrelated messages in parallel, and keeps those that share any key in order, through timeouts and redeliveries. It's for a consumer of a log or a stream that wants many workers, but mustn't reorder changes to the same thing.
 
-Add it to your project with `stet add DIR local/keylanes`, where DIR is this folder. `Queue.new` draws a random id, so put the line `may use Random.bytes` under the package's entry in package.stet. To do without that grant, as in a constant or a field's default, call `Queue.with_id` and choose the id yourself.
+Add it to your project with `stet add DIR local/keylanes`, where DIR is this folder. `Queue.new` draws a random id, so put the line `may use Random.bytes` under the package's entry in package.stet. To do without that grant, call `Queue.with_id`, and give each queue a different id yourself.
 
 ```stet
 import local/keylanes { Options, Queue }
@@ -44,7 +44,8 @@ The queue is a plain value that never waits or reads the clock. To have tasks sh
 ## What your program has to handle
 - **Work can be repeated.** A message may be lent again after its work was done. After a restart, you'll also read again the messages past the resume position that had finished.
 - **A timeout doesn't stop a worker.** Once a loan is taken back, answering it fails with `LoanEnded`, but its worker may still be running. So end the work by `loan.deadline`, or move the deadline.
-- **A receipt is only for its own queue.** Any other refuses it with `LoanEnded`, unless the two have the same id. Those that do can mistake each other's receipts for their own, and finish a message whose worker never answered. So never give `with_id` the same id twice, even for a queue that replaces another. A copy of a queue has its id too, so lend from only one of the two.
+- **A receipt is only for its own queue.** Any other refuses it with `LoanEnded`, unless the two have the same id. Those that do can mistake each other's receipts for their own, and finish a message whose worker never answered. So never give `with_id` the same id twice, even for a queue that replaces another.
+- **A copy of a queue has its id,** so lend from only one of the two. `List.filled(n, Queue.new())` makes copies, and a constant or a field's default gives every queue the same id too. For a queue for each partition, write `List.filled_by(n, _ => Queue.new())`.
 - **A message that's set aside stays until you retry or discard it.** It holds back the resume position too, so watch `set_aside()`.
 - **There's no limit on the backlog,** since messages behind a frozen key could fill any limit and stop all the rest. To bound memory, pause your reader when `size()` is large.
 - **Each loan copies its message,** and so does a call of `message`. Wrap a large one in `Frozen`.
