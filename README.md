@@ -22,7 +22,7 @@ fn main() {
 }
 ```
 
-The queue is a plain value that never waits or reads the clock. To have tasks share it, put it behind a `shared port`. [demo/main.stet](demo/main.stet) does that for three workers, with a timeout and a frozen key.
+The queue is a plain value that never waits or reads the clock. To have tasks share it, put it behind a `shared port`. [demo/main.stet](demo/main.stet) does that for three workers, with a timeout and a frozen key. In `shared_state`, each change copies the whole queue, so it slows down as the backlog grows.
 
 | Call | What it does |
 |-|-|
@@ -31,7 +31,7 @@ The queue is a plain value that never waits or reads the clock. To have tasks sh
 | `finish(receipt)` | Answers a loan with success. |
 | `give_back(receipt)` | Answers with failure. The message is ready again at once, or is set aside if that was its last attempt. |
 | `set_deadline(receipt, deadline)` | Gives a worker more time, or less. To retry after a pause, set the deadline to the pause's end and don't answer. |
-| `next_deadline()` | Says when an idle worker should call `lend` again, if nothing is added or answered first. |
+| `next_deadline()` | Says when the next loan is due. A worker that got nothing from `lend` can sleep until then, but wake it after `add`, an answer, `set_deadline`, `retry` or `discard`. |
 | `reclaim(now)` | Takes back overdue loans, without lending. |
 | `set_aside()`, `is_frozen(key)` | Say which messages are set aside, and whether one of them has a key. |
 | `retry(position)` | Gives a message that's set aside all its attempts again. |
