@@ -70,6 +70,7 @@ The claims are in keylanes.stet and proved.stet, and those that they rest on are
 - They're about one call at a time. They say that a message is ready, and not that your workers will ever ask for it, or that they stop when a loan ends.
 - They say nothing of two queues that have the same id, such as a queue and its copy.
 - They don't rule out a panic when memory runs out, or after 2^63 loans.
+- Today's calls of `panic` are ruled out one by one, and no claim would catch a new one.
 
 ### What's only tested
 - Other types of key and message. One test compares the queue with a plain model, and test/release.sh releases a program that has types of its own.
