@@ -76,7 +76,7 @@ The claims are in keylanes.stet and proved.stet, and those that they rest on are
 - Other types of key and message. One test compares the queue with a plain model, and test/release.sh releases a program that has types of its own.
 - That `Queue.new` gives each queue a different id. It's random, so two match by chance about once in 2^63.
 - That no message is skipped or reordered when a consumer crashes and resumes, while its old workers still answer.
-- Tasks that share a queue, in a simulation of workers that race.
+- Tasks that share a queue, in a simulation of workers that race. test/sharing.sh checks that a `shared port` can have every method.
 - The default options, and the words of each failure.
 - That a message doesn't cost much more as the backlog grows.
 
