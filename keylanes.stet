@@ -11,10 +11,13 @@ pub module
 must only panic explicitly
 
 import clock { random_id }
+import ./src/checkpoints
 import ./src/loans { Loans }
 import ./src/order { Order }
 import ./src/positions { Positions }
+import ./src/tally { Tally }
 
+pub type Checkpoint = checkpoints.Checkpoint
 pub type Receipt = loans.Receipt
 
 pub type Timeout = Duration where it > 0s
@@ -391,6 +394,17 @@ pub fn Queue.resume_position(self) -> Int {
   claim @has(result) or result == @next_position
 
   @unfinished.oldest() else @next_position
+}
+
+// Returns what a new queue would need in order to carry on from here. An open loan counts as a used
+// attempt.
+pub fn Queue.checkpoint(self) -> Checkpoint {
+  claim result.end == @next_position and result.resume_position() == @resume_position()
+  claim every p: Int { result.attempts(p) == @attempts(p) }
+
+  var unfinished = Tally.new()
+  for position, entry in @entries { unfinished.put(position, entry.attempts) }
+  checkpoints.make(@next_position, unfinished)
 }
 
 // Returns the id that this queue's receipts have as their `queue_id`.
