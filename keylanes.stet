@@ -17,6 +17,7 @@ import ./src/order { Order }
 import ./src/positions { Positions }
 import ./src/tally { Tally }
 
+pub type BadCheckpoint = checkpoints.BadCheckpoint
 pub type Checkpoint = checkpoints.Checkpoint
 pub type Receipt = loans.Receipt
 

@@ -1,6 +1,21 @@
 // What a queue needs in order to carry on after a restart.
 
+import ./seals { seal, unseal }
 import ./tally { Tally }
+
+// A checkpoint's text begins with the name and version of its format.
+const heading = "keylanes1 "
+
+pub type BadCheckpoint = damaged | unknown_format
+
+BadCheckpoint is Shown {
+  fn text(self) -> Text {
+    match self {
+      :damaged => "the checkpoint's text has been cut short or changed"
+      :unknown_format => "the text isn't a checkpoint that this version of keylanes can read"
+    }
+  }
+}
 
 // Every message before the end has finished, except for those that are listed.
 pub type Checkpoint {
@@ -24,3 +39,41 @@ pub fn Checkpoint.attempts(self, position: Int) -> Int? { @unfinished.attempts(p
 
 // Returns the position from which to read the source again.
 pub fn Checkpoint.resume_position(self) -> Int { @unfinished.oldest() else @end }
+
+// Returns one line of printable ASCII, with no line ending. It has the end, then each position with
+// its attempts, and then a checksum, as in "keylanes1 5 0:2 2:0 4:1#2407468273".
+pub fn Checkpoint.to_text(self) -> Text {
+  var body = "{heading}{@end}"
+  for position in @positions() {
+    attempts = @attempts(position) else panic("a position that's listed has attempts")
+    body.add(" {position}:{attempts}")
+  }
+
+  seal(body)
+}
+
+// Reads back exactly what `to_text` returned, from a text or a file's bytes.
+pub fn Checkpoint.from_text(text: [u8]) -> Checkpoint fails BadCheckpoint {
+  body = unseal(text) else fail :damaged
+  parse(body) else fail :unknown_format
+}
+
+fn parse(body: [u8]) -> Checkpoint? {
+  (first, rest) = (try body.strip_prefix(heading)).cut(' ')
+  end = try first.to_int()
+  var unfinished = Tally.new()
+  if rest is some(pairs) {
+    for pair in pairs.split(' ') {
+      (position, attempts) = try parse_pair(pair)
+      if position >= end or attempts < 0 or unfinished.has(position) { return none }
+      unfinished.put(position, attempts)
+    }
+  }
+
+  Checkpoint { end, unfinished }
+}
+
+fn parse_pair(pair: [u8]) -> (Int, Int)? {
+  (position, attempts) = pair.cut(':')
+  (try position.to_int(), try attempts?.to_int())
+}

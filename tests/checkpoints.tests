@@ -39,3 +39,32 @@ test "the checkpoint of an empty queue ends where the queue starts" {
   expect checkpoint.end == -7 and checkpoint.resume_position() == -7
   expect checkpoint.positions() == []
 }
+
+// Programs have saved texts like this one, so it has to stay readable.
+const busy_text = "keylanes1 5 0:2 2:0 4:1#2407468273"
+
+test "a checkpoint turns into a line of text, and back" {
+  expect busy_queue().0.checkpoint().to_text() == busy_text
+
+  checkpoint = Checkpoint.from_text(busy_text)
+  expect checkpoint.end == 5 and attempts_in(checkpoint) == [(0, 2), (2, 0), (4, 1)]
+}
+
+test "text that's empty or cut short is refused" {
+  for size in 0..busy_text.size {
+    expect Checkpoint.from_text(busy_text[..size]) fails :damaged
+    expect Checkpoint.from_text(busy_text[size + 1..]) fails :damaged
+  }
+}
+
+test "text with any one character changed is refused" {
+  for at, original in busy_text.bytes {
+    var changed = copy busy_text.bytes
+    for byte in 0..256 {
+      changed[at] = u8(byte)
+      if byte != original { expect Checkpoint.from_text(changed) fails :damaged }
+    }
+
+    expect Checkpoint.from_text("{busy_text[..at]}é{busy_text[at + 1..]}") fails :damaged
+  }
+}
