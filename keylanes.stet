@@ -40,13 +40,18 @@ pub data Loan<T: Owned> {
   deadline: MonotonicTime,
 }
 
-pub type BadPosition = out_of_order | too_large
+// A message is passed over if it had finished by the checkpoint that the queue was restored from.
+pub type Added = queued | passed_over
+
+// `beyond_awaited` has the oldest awaited position.
+pub type BadPosition = out_of_order | too_large | beyond_awaited(Int)
 
 BadPosition is Shown {
   fn text(self) -> Text {
     match self {
       :out_of_order => "the position is before the queue's start, or isn't after the last one added"
       :too_large => "the position is the largest Int, so there's none after it to resume from"
+      :beyond_awaited(oldest) => "the message at {oldest} has to be added or written off first"
     }
   }
 }
@@ -76,6 +81,8 @@ pub type Queue<K: Key + Copy + Owned, T: Copy + Owned> {
   ready: Positions,
   loans: Loans,
   aside: Positions,
+  restored_end: Int,  // The end of the checkpoint that it was restored from, or else its start.
+  awaiting: Tally,    // That checkpoint's unfinished messages, until they're added again.
 }
   // The fields agree. proved.stet shows that the queue's rules follow from this.
   claim every p: Int { @order.has(p) == @has(p) and @unfinished.has(p) == @has(p) }
@@ -87,6 +94,10 @@ pub type Queue<K: Key + Copy + Owned, T: Copy + Owned> {
   }
   claim every p: Int { not (@ready.has(p) and @loans.has(p)) }
   claim every p: Int { not (@aside.has(p) and (@ready.has(p) or @loans.has(p))) }
+  claim @awaiting.fits_before(@restored_end)
+  claim every p: Int {
+    if @is_awaited(p) { p >= @next_position }
+  }
   // A message is set aside once it has used up its attempts, and no sooner.
   claim every p, entry in @entries {
     0 <= entry.attempts <= @options.max_attempts
@@ -153,11 +164,35 @@ pub fn Queue.with_id(id: Int, start: Int = 0, options: Options = Options {}) -> 
     ready: Positions.new(),
     loans: Loans.new(id),
     aside: Positions.new(),
+    restored_end: start,
+    awaiting: Tally.new(),
   }
 }
 
+// Returns a queue that carries on from a checkpoint, with a random id. Read the source again from
+// its resume position. Each message that was unfinished is awaited until you add it.
+pub fn Queue.restore(checkpoint: Checkpoint, options: Options = Options {}) -> Queue<K, T>
+    uses Random.bytes {
+  Queue.restore_with_id(random_id(Int.max_value()), checkpoint, options)
+}
+
+// Does the same without random numbers. As for `with_id`, the id has to be a new one.
+pub fn Queue.restore_with_id(
+  id: Int,
+  checkpoint: Checkpoint,
+  options: Options = Options {},
+) -> Queue<K, T> {
+  var queue = Queue<K, T>.with_id(id, checkpoint.resume_position(), options)
+  queue.restored_end = checkpoint.end
+  queue.awaiting = checkpoints.unfinished_in(checkpoint)
+  queue
+}
+
 // Adds the message that's at a position in the source. Positions have to rise, and may have gaps.
-pub fn Queue.add(edit self, position: Int, take keys: List<K>, take message: T) fails BadPosition {
+// After a restore, they can't skip one that's awaited, and any other message before the
+// checkpoint's end is passed over.
+pub fn Queue.add(edit self, position: Int, take keys: List<K>, take message: T) -> ignorable Added
+    fails BadPosition {
   claim succeeds == (old @next_position <= position < Int.max_value())
   claim (fails :out_of_order) == (position < old @next_position)
   claim if fails { identical(self, old self) }
@@ -176,10 +211,26 @@ pub fn Queue.add(edit self, position: Int, take keys: List<K>, take message: T) 
   }
 
   if position < @next_position { fail :out_of_order }
-  @next_position = position.checked_add(1) else fail :too_large
-  @entries.put(position, Entry { message, attempts: 0 })
+  next_position = position.checked_add(1) else fail :too_large
+  if @awaiting.oldest() is some(oldest) and oldest < position { fail :beyond_awaited(oldest) }
+  @next_position = next_position
+
+  var saved_attempts = 0
+  if position < @restored_end {
+    saved_attempts = @awaiting.remove(position) else return :passed_over
+  }
+
+  is_clear = @order.add(position, keys)
+  attempts = if is_clear { min(saved_attempts, @options.max_attempts) } else { 0 }
+  @entries.put(position, Entry { message, attempts })
   @unfinished.add(position)
-  if @order.add(position, keys) { @ready.add(position) }
+  if attempts == @options.max_attempts {
+    @aside.add(position)
+  } else if is_clear {
+    @ready.add(position)
+  }
+
+  :queued
 }
 
 // Takes back the loans that are overdue, and then lends the oldest message that's ready, if there
@@ -362,6 +413,9 @@ pub fn Queue.set_aside(self) -> List<Int> {
   @aside.list()
 }
 
+// Returns the positions of the messages that are awaited, oldest first.
+pub fn Queue.awaited(self) -> List<Int> { @awaiting.positions() }
+
 // Returns whether a message that's set aside has this key.
 pub fn Queue.is_frozen(self, key: K) -> Bool {
   claim result == any p: Int { @status(p) == :set_aside and @has_key(p, key) }
@@ -394,18 +448,21 @@ pub fn Queue.resume_position(self) -> Int {
   // It's as far on as that allows.
   claim @has(result) or result == @next_position
 
-  @unfinished.oldest() else @next_position
+  @unfinished.oldest() else @awaiting.oldest() else @end()
 }
 
+// Returns how far the source has been read, by this queue or by those before it.
+fn Queue.end(self) -> Int { max(@restored_end, @next_position) }
+
 // Returns what a new queue would need in order to carry on from here. An open loan counts as a used
-// attempt.
+// attempt, and a message that's still awaited keeps its attempts as they were saved.
 pub fn Queue.checkpoint(self) -> Checkpoint {
   claim result.end == @next_position and result.resume_position() == @resume_position()
   claim every p: Int { result.attempts(p) == @attempts(p) }
 
-  var unfinished = Tally.new()
+  var unfinished = @awaiting.compacted()
   for position, entry in @entries { unfinished.put(position, entry.attempts) }
-  checkpoints.make(@next_position, unfinished)
+  checkpoints.make(@end(), unfinished)
 }
 
 // Returns the id that this queue's receipts have as their `queue_id`.
@@ -451,6 +508,8 @@ pub fn Queue.deadline(self, position: Int) -> MonotonicTime? { @loans.deadline(p
 pub fn Queue.is_open(self, receipt: Receipt) -> Bool { @loans.is_open(receipt) }
 
 // The claims are written in these terms. A message that has finished has no keys and no status.
+
+pub spec fn Queue.is_awaited(self, position: Int) -> Bool { @awaiting.has(position) }
 
 // A message's status once the loans that are overdue have been taken back.
 pub spec fn Queue.status_at(self, position: Int, now: MonotonicTime) -> Status? {

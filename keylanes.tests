@@ -281,6 +281,9 @@ test "each refusal says what was wrong" {
   expect complaint_of(() => queue.add(Int.max_value(), [], ""))
     == "the position is the largest Int, so there's none after it to resume from"
 
+  expect "{BadPosition.beyond_awaited(3)}"
+    == "the message at 3 has to be added or written off first"
+
   ended = "this loan of the message at 7 has already ended"
   expect complaint_of(() => queue.finish(receipt)) == ended
   expect complaint_of(() => queue.give_back(receipt)) == ended

@@ -31,6 +31,8 @@ pub fn make(end: Int, take unfinished: Tally) -> Checkpoint {
   Checkpoint { end, unfinished }
 }
 
+pub fn unfinished_in(checkpoint: Checkpoint) -> Tally { checkpoint.unfinished }
+
 // Returns the positions of the unfinished messages, oldest first.
 pub fn Checkpoint.positions(self) -> List<Int> { @unfinished.positions() }
 

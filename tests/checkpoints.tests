@@ -1,6 +1,6 @@
 // Takes checkpoints, saves them as text, and carries on from them.
 
-import keylanes { Checkpoint, Loan, Options, Queue }
+import keylanes { Added, Checkpoint, Loan, Options, Queue }
 
 type Work = Queue<Text, Int>
 
@@ -67,4 +67,131 @@ test "text with any one character changed is refused" {
 
     expect Checkpoint.from_text("{busy_text[..at]}é{busy_text[at + 1..]}") fails :damaged
   }
+}
+
+fn restart(queue: Work, options: Options = two_attempts) -> Work {
+  Work.restore(Checkpoint.from_text(queue.checkpoint().to_text()), options)
+}
+
+fn add(edit queue: Work, position: Int) -> ignorable Added {
+  queue.add(position, [source[position]], position)
+}
+
+fn lend_one(edit queue: Work, position: Int, attempt: Int) -> ignorable Loan<Int> {
+  loan = next_loan(edit queue)
+  expect loan.position == position and loan.message == position and loan.attempt == attempt
+  loan
+}
+
+test "a restored queue awaits what was unfinished, and passes over the rest" {
+  (before, stale) = busy_queue()
+  var queue = restart(before)
+  expect queue.resume_position() == 0 and queue.size() == 0 and not queue.is_frozen("a")
+  expect queue.lend(now) is none and queue.awaited() == [0, 2, 4]
+  expect queue.status(0) is none and queue.attempts(0) is none and queue.set_aside() == []
+
+  for position in 0..=4 {
+    expect add(edit queue, position) == if position is 1 | 3 { :passed_over } else { :queued }
+  }
+
+  expect queue.size() == 3 and queue.set_aside() == [0] and queue.is_frozen("a")
+  expect queue.status(2) == :waiting
+  lend_one(edit queue, 4, attempt: 2)
+  expect queue.lend(now) is none
+  expect queue.finish(stale.receipt) fails keylanes.LoanEnded { position: 4 }
+}
+
+test "a checkpoint of a restored queue keeps what's still awaited" {
+  var queue = restart(busy_queue().0)
+  add(edit queue, 0)
+  queue.discard(0)
+  expect queue.resume_position() == 2
+  expect add(edit queue, 1) == :passed_over
+  expect add(edit queue, 1) fails :out_of_order
+
+  queue = restart(queue)
+  expect queue.resume_position() == 2 and queue.awaited() == [2, 4]
+  expect add(edit queue, 1) fails :out_of_order
+  for position in [2, 4] { add(edit queue, position) }
+  loans = [lend_one(edit queue, 2, attempt: 1), lend_one(edit queue, 4, attempt: 2)]
+  for loan in loans { queue.finish(loan.receipt) }
+  expect queue.resume_position() == 5
+}
+
+test "a position beyond an awaited one is refused, after the other refusals" {
+  var queue = restart(busy_queue().0)
+  expect add(edit queue, each(1..=5)) fails :beyond_awaited(0)
+  expect queue.add(-1, [], 0) fails :out_of_order
+  expect queue.add(Int.max_value(), [], 0) fails :too_large
+  expect queue.next_position == 0 and queue.checkpoint().to_text() == busy_text
+}
+
+test "a higher limit gives a message that was set aside more attempts" {
+  var queue = restart(busy_queue().0, Options { max_attempts: 3 })
+  for position in 0..=4 { add(edit queue, position) }
+  lend_one(edit queue, 0, attempt: 3)
+}
+
+test "a lower limit sets messages aside at once, showing that limit" {
+  var queue = restart(busy_queue().0, Options { max_attempts: 1 })
+  expect queue.checkpoint().to_text() == busy_text
+
+  for position in 0..=4 { add(edit queue, position) }
+  expect queue.set_aside() == [0, 4] and queue.attempts(0) == 1 and queue.attempts(4) == 1
+}
+
+test "a message whose new keys put it behind another waits, with no attempts used" {
+  var queue = restart(busy_queue().0, Options { max_attempts: each(1, 2) })
+  for position in 0..=3 { add(edit queue, position) }
+  queue.add(4, ["a"], 4)
+  expect queue.set_aside() == [0] and queue.status(4) == :waiting and queue.attempts(4) == 0
+}
+
+test "a message that crashes the consumer runs out of attempts" {
+  options = Options { max_attempts: 3 }
+  var queue = Work.new(0, options)
+  add(edit queue, 0)
+  for attempt in 1..=3 {
+    lend_one(edit queue, 0, attempt)
+    queue = restart(queue, options)
+    add(edit queue, 0)
+  }
+
+  expect queue.set_aside() == [0]
+  queue.retry(0)
+  queue = restart(queue, options)
+  add(edit queue, 0)
+  lend_one(edit queue, 0, attempt: 1)
+}
+
+test "a restored empty queue starts where the first did" {
+  var queue = restart(Work.new(start: -7))
+  expect queue.resume_position() == -7 and queue.awaited() == []
+  expect queue.add(-8, [], 0) fails :out_of_order
+  expect queue.add(-7, [], 0) == :queued
+}
+
+test "a restored queue can be given its id" {
+  options = Options { timeout: 1s }
+  queue = Work.restore_with_id(9, Checkpoint.from_text(busy_text), options)
+  expect queue.id() == 9 and queue.options == options and queue.awaited() == [0, 2, 4]
+}
+
+test "a million messages that have finished aren't saved, or done again" {
+  set_time_limit(120s)
+  var queue = Work.new(0, two_attempts)
+  add(edit queue, 0)
+  for _ in 0..2 { queue.give_back(next_loan(edit queue).receipt) }
+  for position in 1..=1_000_000 {
+    queue.add(position, ["b"], position)
+    queue.finish(next_loan(edit queue).receipt)
+  }
+
+  expect queue.checkpoint().to_text().size < 100
+  queue = restart(queue)
+  add(edit queue, 0)
+  queue.discard(0)
+  expect queue.resume_position() == 1_000_001
+  expect add(edit queue, 1) == :passed_over
+  expect queue.add(1_000_001, ["b"], 0) == :queued
 }

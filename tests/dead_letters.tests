@@ -15,7 +15,7 @@ shared port Work = Queue<Text, Text> {
 
 test "a message that's set aside can be saved before the resume position passes it"
     with Work = Queue<Text, Text>.new(0, Options { max_attempts: 1 }) {
-  Work.add(0, ["ann", "bo"], "ann pays bo")
+  expect Work.add(0, ["ann", "bo"], "ann pays bo") == :queued
   loan = Work.lend(Clock.monotonic()) else panic("no message is ready")
   Work.give_back(loan.receipt)
   expect Work.set_aside() == [0]

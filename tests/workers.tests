@@ -57,7 +57,7 @@ fn Observations.has_finished(self, position: Int) -> Bool { @done.has(position) 
 
 fn read_source() {
   for position, message in source {
-    Work.add(position, message.bytes, message)
+    expect Work.add(position, message.bytes, message) == :queued
     _ = tasks.sleep(Sim.below(3) * 100ms)
 
     // The source repeats itself, and the message mustn't get in again even if it has finished.
