@@ -69,6 +69,12 @@ NotSetAside is Shown {
   fn text(self) -> Text { "there's no message set aside at {@position}" }
 }
 
+pub data NotAwaited { position: Int }
+
+NotAwaited is Shown {
+  fn text(self) -> Text { "there's no message awaited at {@position}" }
+}
+
 type Entry<T: Owned> { message: T, attempts: Int }
 
 // K is the type of the keys, and T of the messages.
@@ -374,6 +380,12 @@ pub fn Queue.discard(edit self, position: Int) -> ignorable T fails NotSetAside 
 
   if not @aside.has(position) { fail NotSetAside { position } }
   @remove(position)
+}
+
+// Gives up on an awaited message that the source no longer has. It counts as finished.
+pub fn Queue.write_off(edit self, position: Int) fails NotAwaited {
+  if not @awaiting.has(position) { fail NotAwaited { position } }
+  _ = @awaiting.remove(position)
 }
 
 // A user's release checks generic code's guards without its claims, and would reject a plain index.

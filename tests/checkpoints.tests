@@ -195,3 +195,31 @@ test "a million messages that have finished aren't saved, or done again" {
   expect add(edit queue, 1) == :passed_over
   expect queue.add(1_000_001, ["b"], 0) == :queued
 }
+
+test "only an awaited message can be written off, and it then counts as finished" {
+  var queue = restart(busy_queue().0)
+  add(edit queue, 0)
+  expect add(edit queue, 3) fails :beyond_awaited(2)
+  queue.write_off(2)
+  for position in [0, 1, 2, 5] {
+    expect queue.write_off(position) fails keylanes.NotAwaited { .. }
+  }
+
+  expect add(edit queue, 3) == :passed_over
+  expect add(edit queue, 5) fails :beyond_awaited(4)
+  for position in [4, 5] { expect add(edit queue, position) == :queued }
+  expect queue.awaited() == [] and queue.size() == 3 and queue.resume_position() == 0
+}
+
+test "messages can be written off in any order, and are passed over if they turn up" {
+  var queue = restart(busy_queue().0)
+  queue.write_off(2)
+  expect queue.resume_position() == 0
+  queue.write_off(0)
+  expect queue.resume_position() == 4 and restart(queue).awaited() == [4]
+  queue.write_off(4)
+  expect queue.resume_position() == 5
+
+  expect add(edit queue, 0) == :passed_over
+  expect queue.lend(now) is none and queue.checkpoint().end == 5
+}
