@@ -1,15 +1,16 @@
 // Compares the queue with a plain list of messages, which is searched from the start each time.
 
-import keylanes { Options, Queue, Receipt, Status }
+import keylanes { Checkpoint, Options, Queue, Receipt, Status }
 import random
 
 const timeout = 3s
-const max_attempts = 2
+const first_limit = 2
 
 type Label = Int where 0 <= it < 5
 type Small = Int where 0 <= it < 4
+type Limit = Int where 1 <= it <= 3
 
-// A u8 picks a loan, counting back from the latest, or an unfinished message.
+// A u8 picks a loan, counting back from the latest, or an unfinished message, or a position.
 type Step =
   | add(Small, List<Label>)
   | lend
@@ -20,11 +21,34 @@ type Step =
   | reclaim
   | retry(u8)
   | discard(u8)
+  | restart(Limit)
+  | write_off(u8)
 
 // Loans are numbered in the order that they're made.
 type State = queued | lent(Int, MonotonicTime) | aside
 type Message { position: Int, keys: List<Label>, attempts: Int = 0, state: State = :queued }
-type Model { messages: List<Message> = [], next_position: Int = 0 }
+type Saved { position: Int, attempts: Int }
+
+type Model {
+  messages: List<Message> = [],
+  next_position: Int = 0,
+  max_attempts: Int = first_limit,
+  awaited: List<Saved> = [],
+  saved_end: Int = 0,
+}
+
+fn Model.outstanding(self) -> List<Saved> {
+  @messages.map(message => Saved { position: message.position, attempts: message.attempts })
+    + @awaited
+}
+
+fn Model.end(self) -> Int {
+  if @saved_end > @next_position { @saved_end } else { @next_position }
+}
+
+fn Model.resume_position(self) -> Int {
+  @outstanding().map(saved => saved.position).min() else @end()
+}
 
 fn Model.status(self, at: Int) -> Status {
   message = @messages[at]
@@ -42,19 +66,22 @@ fn Model.find_loan(self, number: Int) -> Int? {
   @messages.find_where(message => message.state is :lent(n, _) and n == number)
 }
 
-fn Message.count_failure(edit self) {
+fn Message.count_failure(edit self, max_attempts: Int) {
   @state = if @attempts < max_attempts { :queued } else { :aside }
 }
 
 fn Model.reclaim(edit self, now: MonotonicTime) {
+  max_attempts = @max_attempts
   for edit message in @messages {
-    if message.state is :lent(_, deadline) and deadline <= now { message.count_failure() }
+    if message.state is :lent(_, deadline) and deadline <= now {
+      message.count_failure(max_attempts)
+    }
   }
 }
 
 // The queue and its model, which take each step together.
 type Pair {
-  queue: Queue<Label, Text> = Queue.with_id(0, 0, Options { timeout, max_attempts }),
+  queue: Queue<Label, Text> = Queue.with_id(0, 0, Options { timeout, max_attempts: first_limit }),
   model: Model = Model {},
   receipts: List<Receipt> = [],
   now: MonotonicTime = MonotonicTime.distant_past(),
@@ -75,7 +102,7 @@ fn Pair.apply(edit self, step: Step) {
     }
     :give_back(pick) => if @open_loan(pick) is some((number, at)) {
       @queue.give_back(@receipts[number])
-      @model.messages[at].count_failure()
+      @model.messages[at].count_failure(@model.max_attempts)
     }
     :set_deadline(pick, seconds) => if @open_loan(pick) is some((number, at)) {
       deadline = @now + seconds * 2s
@@ -92,15 +119,57 @@ fn Pair.apply(edit self, step: Step) {
       position = @model.messages.remove(at).position
       expect @queue.discard(position) == "message {position}"
     }
+    :restart(max_attempts) => @restart(max_attempts)
+    :write_off(pick) => @write_off(@model.next_position - 1 + Int(pick) % 8)
   }
 
   @compare()
 }
 
 fn Pair.add(edit self, position: Int, keys: [Label]) {
-  @queue.add(position, keys, "message {position}")
-  @model.messages.push(Message { position, keys })
+  text = "message {position}"
+  if @model.awaited.first_where(saved => saved.position < position) is some(skipped) {
+    expect @queue.add(position, keys, text) fails :beyond_awaited(skipped.position)
+    return
+  }
+
+  added = @queue.add(position, keys, text)
   @model.next_position = position + 1
+  awaited_at = @model.awaited.find_where(saved => saved.position == position)
+  if awaited_at is none and position < @model.saved_end {
+    expect added == :passed_over
+    return
+  }
+
+  expect added == :queued
+  @model.messages.push(Message { position, keys })
+  saved = @model.awaited.remove(awaited_at else return)
+  at = @model.messages.size - 1
+  if @model.status(at) == :waiting { return }
+  @model.messages[at].attempts = saved.attempts
+  if saved.attempts >= @model.max_attempts {
+    @model.messages[at] = Message { position, keys, attempts: @model.max_attempts, state: :aside }
+  }
+}
+
+fn Pair.restart(edit self, max_attempts: Limit) {
+  checkpoint = Checkpoint.from_text(@queue.checkpoint().to_text())
+  @queue = Queue.restore_with_id(@queue.id() + 1, checkpoint, Options { timeout, max_attempts })
+  @model = Model {
+    next_position: @model.resume_position(),
+    max_attempts,
+    awaited: @model.outstanding(),
+    saved_end: @model.end(),
+  }
+}
+
+fn Pair.write_off(edit self, position: Int) {
+  if @model.awaited.find_where(saved => saved.position == position) is some(at) {
+    @queue.write_off(position)
+    _ = @model.awaited.remove(at)
+  } else {
+    expect @queue.write_off(position) fails keylanes.NotAwaited { .. }
+  }
 }
 
 fn Pair.lend(edit self) {
@@ -150,7 +219,16 @@ fn Pair.set_aside(edit self, pick: u8) -> Int? {
 fn Pair.compare(self) {
   messages = @model.messages
   expect @queue.size() == messages.size
-  expect @queue.resume_position() == (messages.first()?.position else @model.next_position)
+  expect @queue.resume_position() == @model.resume_position()
+  expect @queue.next_position == @model.next_position
+  expect @queue.awaited() == @model.awaited.map(saved => saved.position)
+  for saved in @model.awaited { expect @queue.status(saved.position) is none }
+
+  checkpoint = @queue.checkpoint()
+  outstanding = @model.outstanding()
+  expect checkpoint.end == @model.end()
+  expect checkpoint.positions() == outstanding.map(saved => saved.position)
+  for saved in outstanding { expect checkpoint.attempts(saved.position) == saved.attempts }
 
   var deadlines = List<MonotonicTime>()
   for at, message in messages {
@@ -174,28 +252,55 @@ test "the queue agrees with a plain list" (steps: List<Step>) {
   for step in steps { pair.apply(step) }
 }
 
+fn busy_step(edit rng: random.Rng) -> Step {
+  pick = u8(rng.below(3))
+  match rng.below(16) {
+    0 | 1 => :add(rng.below(4), random_keys(edit rng))
+    2..=6 => :lend
+    7..=9 => :finish(pick)
+    10 => :give_back(pick)
+    11 => :set_deadline(pick, rng.below(4))
+    12 => :wait(rng.below(4))
+    13 => :reclaim
+    14 => :retry(pick)
+    else => :discard(pick)
+  }
+}
+
+fn random_keys(edit rng: random.Rng) -> List<Label> {
+  List.filled_by(rng.below(4), _ => Label(rng.below(5)))
+}
+
 // Generated lists of steps are short, so few of them freeze a key and then thaw it.
 test "the queue agrees with a plain list over a long, busy run" {
   var pair = Pair {}, rng = random.new(each(1..=4))
   var retried = 0
   for _ in 0..2000 {
-    pick = u8(rng.below(3))
-    step: Step = match rng.below(16) {
-      0 | 1 => :add(rng.below(4), List.filled_by(rng.below(4), _ => Label(rng.below(5))))
-      2..=6 => :lend
-      7..=9 => :finish(pick)
-      10 => :give_back(pick)
-      11 => :set_deadline(pick, rng.below(4))
-      12 => :wait(rng.below(4))
-      13 => :reclaim
-      14 => :retry(pick)
-      else => :discard(pick)
-    }
-
+    step = busy_step(edit rng)
     aside_before = pair.queue.set_aside().size
     pair.apply(step)
     if step is :retry(_) and pair.queue.set_aside().size < aside_before { retried += 1 }
   }
 
   expect retried > 0
+}
+
+// Each restart has a new limit, and the messages come back with new keys.
+test "the queue agrees with a plain list over a long run of restarts" {
+  var pair = Pair {}, rng = random.new(each(1..=4))
+  var set_aside_at_once = 0
+  for _ in 0..4000 {
+    step: Step = match rng.below(32) {
+      0 => :restart(Limit(1 + rng.below(3)))
+      1 => :write_off(u8(rng.below(8)))
+      2..=5 => :add(0, random_keys(edit rng))
+      else => busy_step(edit rng)
+    }
+
+    aside_before = pair.queue.set_aside().size
+    pair.apply(step)
+    if step is :add(_, _) and pair.queue.set_aside().size > aside_before { set_aside_at_once += 1 }
+  }
+
+  expect set_aside_at_once > 0
 }
