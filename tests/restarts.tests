@@ -1,8 +1,8 @@
-// A consumer that crashes, and reads its source again from the position that it last saved. Its
-// workers outlive each crash, and answer whichever queue is there, with whatever receipt they hold.
-// The checks use only what the workers saw, and no model of the queue.
+// A consumer that crashes, and reads its source again from the position or the checkpoint that it
+// last saved. Its workers outlive each crash, and answer whichever queue is there, with whatever
+// receipt they hold. The checks use only what the workers saw, and no model of the queue.
 
-import keylanes { Loan, Options, Queue }
+import keylanes { Checkpoint, Loan, Options, Queue }
 import random
 
 type Label = Int where 0 <= it < 3
@@ -16,6 +16,8 @@ type Step =
   | time_out
   | discard
   | save
+  | save_checkpoint
+  | read
   | crash
 
 const options = Options { timeout: 1s, max_attempts: 2 }
@@ -23,10 +25,14 @@ const options = Options { timeout: 1s, max_attempts: 2 }
 // The loan's message is its position. `run` counts the crashes before it was made.
 type Job { loan: Loan<Int>, run: Int }
 
+// `done` has the messages that had finished when the checkpoint was taken.
+type Snapshot { text: Text, done: Set<Int> }
+
 type Consumer {
   queue: Queue<Label, Int>,
   source: List<List<Label>> = [],  // The keys of the message at each position.
   saved: Int = 0,
+  snapshot: Snapshot? = none,  // A restart uses this in place of `saved`.
   run: Int = 0,
   done: Set<Int> = Set(),  // The messages that have finished, and won't be read again in this run.
   jobs: List<Job> = [],
@@ -38,19 +44,34 @@ fn Consumer.new() -> Consumer { Consumer { queue: Queue.new(0, options) } }
 fn Consumer.apply(edit self, step: Step) {
   match step {
     :write(keys) => {
-      @queue.add(@source.size, keys, @source.size)
       @source.push(keys)
+      @read()
     }
-    :lend => if @queue.lend(@now) is some(loan) { @jobs.push(Job { loan, run: @run }) }
+    :read => @read()
+    :lend => if @queue.lend(@now) is some(loan) {
+      expect not @done.has(loan.message)
+      @jobs.push(Job { loan, run: @run })
+    }
     :finish(pick) => @answer(pick, is_success: true)
     :give_back(pick) => @answer(pick, is_success: false)
     :time_out => @now += options.timeout
     :discard => for position in @queue.set_aside() { @record(@queue.discard(position)) }
-    :save => @saved = @queue.resume_position()
+    :save => {
+      @saved = @queue.resume_position()
+      @snapshot = none
+    }
+    :save_checkpoint => @snapshot = Snapshot { text: @queue.checkpoint().to_text(), done: @done }
     :crash => @restart()
   }
 
   for position in 0..@queue.resume_position() { expect @done.has(position) }
+}
+
+fn Consumer.read(edit self) {
+  position = @queue.next_position
+  if position == @source.size { return }
+  added = @queue.add(position, @source[position], position)
+  expect (added == :passed_over) == @done.has(position)
 }
 
 fn Consumer.answer(edit self, pick: u8, is_success: Bool) {
@@ -78,8 +99,15 @@ fn Consumer.record(edit self, position: Int) {
 
 // This takes no time, so the new queue's loans can match the old one's in all but their queue.
 fn Consumer.restart(edit self) {
-  saved = @saved
   @run += 1
+  if @snapshot is some(snapshot) {
+    // The source is read again a step at a time, so the next checkpoint or crash may come first.
+    @done = snapshot.done
+    @queue = Queue.restore(Checkpoint.from_text(snapshot.text), options)
+    return
+  }
+
+  saved = @saved
   @done.retain(position => position < saved)
   @queue = Queue.new(saved, options)
   for position in saved..@source.size { @queue.add(position, @source[position], position) }
@@ -87,6 +115,7 @@ fn Consumer.restart(edit self) {
 
 // Whatever went before, workers that answer then get through the whole source.
 fn Consumer.drain(edit self) {
+  while @queue.next_position < @source.size { @read() }
   @now += options.timeout
   @queue.reclaim(@now)
   for position in @queue.set_aside() { @queue.retry(position) }
@@ -104,23 +133,38 @@ test "no message is skipped or reordered by crashes" (steps: List<Step>) {
   consumer.drain()
 }
 
+fn busy_step(edit rng: random.Rng) -> Step {
+  pick = u8(rng.below(256))
+  match rng.below(20) {
+    0 | 1 => :write(List.filled_by(rng.below(3), _ => Label(rng.below(3))))
+    2..=7 => :lend
+    8..=12 => :finish(pick)
+    13 | 14 => :give_back(pick)
+    15 => :time_out
+    16 => :discard
+    17 | 18 => :save
+    else => :crash
+  }
+}
+
 // Generated lists of steps are short, so few of them answer a loan from before a crash.
 test "no message is skipped or reordered over a long run of crashes" {
   var consumer = Consumer.new(), rng = random.new(each(1..=8))
-  for _ in 0..600 {
-    pick = u8(rng.below(256))
-    consumer.apply(match rng.below(20) {
-      0 | 1 => :write(List.filled_by(rng.below(3), _ => Label(rng.below(3))))
-      2..=7 => :lend
-      8..=12 => :finish(pick)
-      13 | 14 => :give_back(pick)
-      15 => :time_out
-      16 => :discard
-      17 | 18 => :save
-      else => :crash
-    })
-  }
+  for _ in 0..600 { consumer.apply(busy_step(edit rng)) }
 
   expect consumer.saved > 0
+  consumer.drain()
+}
+
+test "no message is skipped, reordered or done again over a long run of checkpoints" {
+  var consumer = Consumer.new(), rng = random.new(each(1..=8))
+  var saved_while_awaiting = 0
+  for _ in 0..1000 {
+    step: Step = if rng.below(4) == 0 { :read } else { busy_step(edit rng) }
+    if step is :save and consumer.queue.awaited().size > 0 { saved_while_awaiting += 1 }
+    consumer.apply(if step is :save { :save_checkpoint } else { step })
+  }
+
+  expect saved_while_awaiting > 0
   consumer.drain()
 }

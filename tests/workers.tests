@@ -1,7 +1,7 @@
 // Several tasks share one queue. They're slow, fail and go silent, and a witness checks the rules
 // from what they see.
 
-import keylanes { Loan, Options, Queue }
+import keylanes { Checkpoint, Loan, Options, Queue }
 import sim
 import tasks
 
@@ -21,6 +21,9 @@ shared port Work = Queue<u8, Text> {
   size,
   set_aside,
   resume_position,
+  checkpoint,
+  awaited,
+  write_off,
 }
 
 shared port Witness = Observations { lent, given_back, finished, resumed_from, has_finished }
@@ -110,4 +113,68 @@ test "workers that race keep the order, and finish all that isn't linked to a fr
   }
 
   expect Work.set_aside() == [3] and Work.resume_position() == 3 and Work.size() == 3
+}
+
+const finished_before_the_crash = [1, 9]
+const missing_from_the_source = 5
+
+// The consumer crashed with every message but the last read, and several on loan.
+fn restored_queue() -> Queue<u8, Text> {
+  options = Options { timeout, max_attempts }
+  var queue = Queue<u8, Text>.new(0, options)
+  for position in 0..source.size - 1 { queue.add(position, source[position].bytes, "") }
+  while queue.lend(Clock.monotonic()) is some(loan) {
+    if finished_before_the_crash.has(loan.position) { queue.finish(loan.receipt) }
+  }
+
+  Queue.restore(Checkpoint.from_text(queue.checkpoint().to_text()), options)
+}
+
+fn read_source_again() {
+  for position, message in source {
+    if position == missing_from_the_source { continue }
+    if position == missing_from_the_source + 1 {
+      expect Work.add(position, message.bytes, message) fails :beyond_awaited(position - 1)
+      Work.write_off(missing_from_the_source)
+      Witness.finished(missing_from_the_source)
+      expect Work.write_off(missing_from_the_source) fails keylanes.NotAwaited { .. }
+    }
+
+    added = Work.add(position, message.bytes, message)
+    expect (added == :passed_over) == finished_before_the_crash.has(position)
+    _ = tasks.sleep(Sim.below(3) * 100ms)
+  }
+}
+
+// Whenever a checkpoint is taken, it leaves out just the messages that have finished.
+fn save_checkpoints() {
+  for _ in 0..20 {
+    checkpoint = Checkpoint.from_text(Work.checkpoint().to_text())
+    for position in 0..source.size {
+      is_left_out = position < checkpoint.end and checkpoint.attempts(position) is none
+      expect is_left_out == Witness.has_finished(position)
+    }
+
+    _ = tasks.sleep(Sim.below(4) * 200ms)
+  }
+}
+
+test "a reader, a saver and workers can share a restored queue"
+    with Work = restored_queue(),
+      Witness = Observations { done: Set.of(finished_before_the_crash) } {
+  sim.set_max_delay(100ms)
+  until = Clock.monotonic() + 60s
+  simulate(() => {
+    _ = tasks.all(
+      read_source_again,
+      save_checkpoints,
+      () => tasks.map_index(4, _ => run_worker(until)),
+    )
+  })
+
+  for position in 0..source.size {
+    expect Witness.has_finished(position) == not linked_to_x.has(position)
+  }
+
+  expect Work.awaited() == [] and Work.checkpoint().positions() == linked_to_x
 }
