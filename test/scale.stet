@@ -2,7 +2,7 @@
 // large load than in a small one, as it would if the cost grew with the backlog, or with the square
 // of a message's keys.
 
-import keylanes { Options, Queue }
+import keylanes { Checkpoint, Options, Queue }
 import random
 
 const large = 500_000
@@ -102,6 +102,41 @@ fn all_set_aside(count: Int, now: MonotonicTime) -> Int {
   finish_all(edit queue, now)
 }
 
+// Returns a queue that awaits the positions up to `count`.
+fn restarted(count: Int) -> Work {
+  var queue = Work.new()
+  for position in 0..count { queue.add(position, [position], position) }
+  Work.restore(Checkpoint.from_text(queue.checkpoint().to_text()))
+}
+
+fn all_restored(count: Int, now: MonotonicTime) -> Int {
+  var queue = restarted(count)
+  for position in 0..count { queue.add(position, [position], position) }
+  finish_all(edit queue, now)
+}
+
+fn all_written_off(count: Int, _now: MonotonicTime) -> Int {
+  var queue = restarted(count)
+  for position in reverse 0..count { queue.write_off(position) }
+  queue.resume_position()
+}
+
+// Only the last two messages are left, one of them awaited, so the others mustn't slow a
+// checkpoint.
+fn checkpoints_after_a_backlog(count: Int, now: MonotonicTime) -> Int {
+  var queue = restarted(count + 2)
+  for position in 0..count { queue.add(position, [position], position) }
+  _ = finish_all(edit queue, now)
+  queue.add(count, [], count)
+
+  var taken = 0
+  for _ in 0..count {
+    if queue.checkpoint().positions() == [count, count + 1] { taken += 1 }
+  }
+
+  taken
+}
+
 // Returns the time that `large` messages take, in loads of `count`.
 fn time<E>(load: Str, count: Int, run: fn(Int, MonotonicTime) -> Int fails E) -> Duration
     fails E | WrongCount {
@@ -136,4 +171,7 @@ fn main() {
   measure("every loan times out", all_time_out)
   measure("past a frozen key", past_a_frozen_key)
   measure("every message is set aside and retried", all_set_aside)
+  measure("a backlog is saved and restored", all_restored)
+  measure("a backlog is saved and written off", all_written_off)
+  measure("checkpoints after a backlog has finished", checkpoints_after_a_backlog)
 }
