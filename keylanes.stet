@@ -472,7 +472,7 @@ pub fn Queue.checkpoint(self) -> Checkpoint {
   claim result.end == @next_position and result.resume_position() == @resume_position()
   claim every p: Int { result.attempts(p) == @attempts(p) }
 
-  var unfinished = @awaiting.compacted()
+  var unfinished = @awaiting
   for position, entry in @entries { unfinished.put(position, entry.attempts) }
   checkpoints.make(@end(), unfinished)
 }

@@ -51,15 +51,6 @@ pub fn Tally.remove(edit self, position: Int) -> Int? {
   @used.remove(position)
 }
 
-// Returns a copy. It's built afresh, so that it costs nothing for positions that have been removed.
-pub fn Tally.compacted(self) -> Tally {
-  claim every p: Int { result.attempts(p) == @attempts(p) }
-
-  var fresh = Tally.new()
-  for entry in @used.iter() { fresh.put(entry.key, entry.value) }
-  fresh
-}
-
 // Every position is before the end, and no count is negative.
 pub spec fn Tally.fits_before(self, end: Int) -> Bool {
   every position: Int {
