@@ -129,11 +129,26 @@ pub type Queue<K: Key + Copy + Owned, T: Copy + Owned> {
   }
   // Nothing skips a part of the source that hasn't been added.
   claim every pub method except [add] { @next_position == old @next_position }
+  claim every pub method { @restored_end == old @restored_end }
   claim every pub method except [add, finish, discard] { @size() == (old self).size() }
   // Only these two calls let a message go, or the resume position move past one.
   claim every pub method except [finish, discard] {
     every p: Int {
       if (old self).has(p) { @has_same_message(old self, p) and @resume_position() <= p }
+    }
+  }
+  // Only these two calls end the wait for a message, and nothing changes its saved attempts.
+  claim every pub method except [add, write_off] { identical(@awaiting, old @awaiting) }
+  // A message that has finished, in this queue or before its checkpoint, never comes back.
+  claim every pub method {
+    every p: Int {
+      if (old self).has_finished(p) { @has_finished(p) }
+    }
+  }
+  // Nothing else counts a message that's unfinished or awaited as finished.
+  claim every pub method except [finish, discard, write_off] {
+    every p: Int {
+      if (old self).is_outstanding(p) { @is_outstanding(p) }
     }
   }
   // Whichever call lets it go, it was on loan or set aside, and overtakes nothing on its keys.
@@ -149,7 +164,8 @@ pub type Queue<K: Key + Copy + Owned, T: Copy + Owned> {
 // that it refuses the receipts of other queues.
 pub fn Queue.new(start: Int = 0, options: Options = Options {}) -> Queue<K, T> uses Random.bytes {
   claim result.next_position == start and result.options == options and result.size() == 0
-  claim every p: Int { not result.has(p) }
+  claim every p: Int { not result.is_outstanding(p) }
+  claim result.end() == start
 
   Queue.with_id(random_id(Int.max_value()), start, options)
 }
@@ -159,7 +175,8 @@ pub fn Queue.new(start: Int = 0, options: Options = Options {}) -> Queue<K, T> u
 pub fn Queue.with_id(id: Int, start: Int = 0, options: Options = Options {}) -> Queue<K, T> {
   claim result.id() == id
   claim result.next_position == start and result.options == options and result.size() == 0
-  claim every p: Int { not result.has(p) }
+  claim every p: Int { not result.is_outstanding(p) }
+  claim result.end() == start
 
   Queue {
     options,
@@ -179,6 +196,8 @@ pub fn Queue.with_id(id: Int, start: Int = 0, options: Options = Options {}) -> 
 // its resume position. Each message that was unfinished is awaited until you add it.
 pub fn Queue.restore(checkpoint: Checkpoint, options: Options = Options {}) -> Queue<K, T>
     uses Random.bytes {
+  claim result.is_restored_from(checkpoint) and result.options == options
+
   Queue.restore_with_id(random_id(Int.max_value()), checkpoint, options)
 }
 
@@ -188,6 +207,9 @@ pub fn Queue.restore_with_id(
   checkpoint: Checkpoint,
   options: Options = Options {},
 ) -> Queue<K, T> {
+  claim result.id() == id
+  claim result.is_restored_from(checkpoint) and result.options == options
+
   var queue = Queue<K, T>.with_id(id, checkpoint.resume_position(), options)
   queue.restored_end = checkpoint.end
   queue.awaiting = checkpoints.unfinished_in(checkpoint)
@@ -199,19 +221,42 @@ pub fn Queue.restore_with_id(
 // checkpoint's end is passed over.
 pub fn Queue.add(edit self, position: Int, take keys: List<K>, take message: T) -> ignorable Added
     fails BadPosition {
-  claim succeeds == (old @next_position <= position < Int.max_value())
+  claim succeeds
+    == (old @next_position <= position < Int.max_value() and not (old self).awaits_before(position))
   claim (fails :out_of_order) == (position < old @next_position)
+  claim (fails :too_large) == (position == Int.max_value())
+  claim if fails :beyond_awaited(oldest) { @is_awaited(oldest) and not @awaits_before(oldest) }
   claim if fails { identical(self, old self) }
   claim if succeeds {
     @next_position == position + 1
-      and identical(@message(position), some(old message))
+      and (result == :passed_over) == (old self).has_finished(position)
+      and not @is_awaited(position)
+  }
+
+  claim if succeeds and result == :passed_over {
+    not @has(position) and @size() == (old self).size()
+  }
+
+  claim if succeeds and result == :queued {
+    identical(@message(position), some(old message))
       and (@keys(position) is some(kept) and identical(kept, old keys))
       and (every key: K { @has_key(position, key) == (old keys).has(key) })
       and @size() == (old self).size() + 1
-      and @status(position) is some(:waiting | :ready)
-      and @attempts(position) == 0
   }
 
+  spec saved = old @awaiting.attempts(position) else 0
+
+  claim if succeeds and result == :queued {
+    if @is_behind_another(position) {
+      @status(position) == :waiting and @attempts(position) == 0
+    } else if saved >= @options.max_attempts {
+      @status(position) == :set_aside and @attempts(position) == @options.max_attempts
+    } else {
+      @status(position) == :ready and @attempts(position) == saved
+    }
+  }
+
+  claim @awaits_the_same_except(old self, position)
   claim every p: Int {
     p == position or (@has_same_message(old self, p) and @has_same_standing(old self, p))
   }
@@ -384,6 +429,12 @@ pub fn Queue.discard(edit self, position: Int) -> ignorable T fails NotSetAside 
 
 // Gives up on an awaited message that the source no longer has. It counts as finished.
 pub fn Queue.write_off(edit self, position: Int) fails NotAwaited {
+  claim succeeds == (old self).is_awaited(position)
+  claim if fails NotAwaited { position: named } { named == position }
+  claim if fails { identical(self, old self) } else { @has_finished(position) }
+  claim @awaits_the_same_except(old self, position)
+  claim identical(self, Queue { ..old self, awaiting: @awaiting })
+
   if not @awaiting.has(position) { fail NotAwaited { position } }
   _ = @awaiting.remove(position)
 }
@@ -426,7 +477,12 @@ pub fn Queue.set_aside(self) -> List<Int> {
 }
 
 // Returns the positions of the messages that are awaited, oldest first.
-pub fn Queue.awaited(self) -> List<Int> { @awaiting.positions() }
+pub fn Queue.awaited(self) -> List<Int> {
+  claim every p: Int { result.has(p) == @is_awaited(p) }
+  claim every i in 1..result.size { result[i - 1] < result[i] }
+
+  @awaiting.positions()
+}
 
 // Returns whether a message that's set aside has this key.
 pub fn Queue.is_frozen(self, key: K) -> Bool {
@@ -452,13 +508,13 @@ pub fn Queue.next_deadline(self) -> MonotonicTime? {
 // Returns the position from which to read the source after a restart. Every message that was added
 // before it has finished.
 pub fn Queue.resume_position(self) -> Int {
-  // It never passes an unfinished message, or one that hasn't been added yet.
-  claim result <= @next_position and every p: Int {
-    if @has(p) { result <= p }
+  // It never passes a message that's unfinished or awaited, or one that has never been read.
+  claim (result <= @next_position or result <= @restored_end) and every p: Int {
+    if @is_outstanding(p) { result <= p }
   }
 
   // It's as far on as that allows.
-  claim @has(result) or result == @next_position
+  claim @is_outstanding(result) or (result >= @next_position and result >= @restored_end)
 
   @unfinished.oldest() else @awaiting.oldest() else @end()
 }
@@ -469,11 +525,22 @@ fn Queue.end(self) -> Int { max(@restored_end, @next_position) }
 // Returns what a new queue would need in order to carry on from here. An open loan counts as a used
 // attempt, and a message that's still awaited keeps its attempts as they were saved.
 pub fn Queue.checkpoint(self) -> Checkpoint {
-  claim result.end == @next_position and result.resume_position() == @resume_position()
-  claim every p: Int { result.attempts(p) == @attempts(p) }
+  claim result.end == max(@restored_end, @next_position)
+  claim result.resume_position() == @resume_position()
+  claim every p: Int {
+    result.attempts(p) == if @has(p) { @attempts(p) } else { @awaiting.attempts(p) }
+  }
 
-  var unfinished = @awaiting
-  for position, entry in @entries { unfinished.put(position, entry.attempts) }
+  var unfinished = copy @awaiting
+  for position, entry in @entries {
+    invariant every p: Int {
+      unfinished.attempts(p)
+        == if @has(p) and not _rest.has(p) { @attempts(p) } else { @awaiting.attempts(p) }
+    }
+
+    unfinished.put(position, entry.attempts)
+  }
+
   checkpoints.make(@end(), unfinished)
 }
 
@@ -522,6 +589,34 @@ pub fn Queue.is_open(self, receipt: Receipt) -> Bool { @loans.is_open(receipt) }
 // The claims are written in these terms. A message that has finished has no keys and no status.
 
 pub spec fn Queue.is_awaited(self, position: Int) -> Bool { @awaiting.has(position) }
+
+pub spec fn Queue.awaits_before(self, position: Int) -> Bool {
+  any earlier: Int { earlier < position and @is_awaited(earlier) }
+}
+
+pub spec fn Queue.is_outstanding(self, position: Int) -> Bool {
+  @has(position) or @is_awaited(position)
+}
+
+// The source has been read past this position, and there's nothing left to do there.
+pub spec fn Queue.has_finished(self, position: Int) -> Bool {
+  (position < @next_position or position < @restored_end) and not @is_outstanding(position)
+}
+
+pub spec fn Queue.awaits_the_same_except(self, other: Queue<K, T>, position: Int) -> Bool {
+  every p: Int {
+    p == position or @awaiting.attempts(p) == other.awaiting.attempts(p)
+  }
+}
+
+pub spec fn Queue.is_restored_from(self, checkpoint: Checkpoint) -> Bool {
+  @next_position == checkpoint.resume_position()
+    and @restored_end == checkpoint.end
+    and @size() == 0
+    and every p: Int {
+      not @has(p) and @awaiting.attempts(p) == checkpoint.attempts(p)
+    }
+}
 
 // A message's status once the loans that are overdue have been taken back.
 pub spec fn Queue.status_at(self, position: Int, now: MonotonicTime) -> Status? {

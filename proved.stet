@@ -1,7 +1,7 @@
 // The rules that hold of every queue, whatever calls led to it. This file is only here for its
 // proofs, and the package's users can't import it.
 
-import ./keylanes { Receipt }
+import ./keylanes { Options, Receipt }
 
 pub type Queue = keylanes.Queue<Text, Text>
 
@@ -80,6 +80,7 @@ pub type Call =
   | reclaim(MonotonicTime)
   | retry(Int)
   | discard(Int)
+  | write_off(Int)
 
 // Once a loan has ended, its worker can't finish the message, whatever calls come in between.
 pub fn answer_too_late(edit queue: Queue, receipt: Receipt, calls: [Call]) {
@@ -95,6 +96,67 @@ pub fn answer_too_late(edit queue: Queue, receipt: Receipt, calls: [Call]) {
   queue.finish(receipt)
 }
 
+// A restart, with any options, neither forgets a message nor brings one back.
+pub fn restart(queue: Queue, options: Options) -> Queue {
+  claim every p: Int { result.is_awaited(p) == queue.is_outstanding(p) }
+  claim every p: Int { result.has_finished(p) == queue.has_finished(p) }
+  claim result.resume_position() == queue.resume_position()
+
+  Queue.restore(queue.checkpoint(), options)
+}
+
+pub type Event = call(Call) | restart(Options)
+
+// Whatever calls and restarts come in between, a message that has finished isn't lent again.
+pub fn lend_later(edit queue: Queue, finished: Int, events: [Event], now: MonotonicTime) -> Int? {
+  proved require queue.has_finished(finished)
+  claim result != finished
+
+  for event in events {
+    invariant queue.has_finished(finished)
+
+    apply(edit queue, event)
+  }
+
+  queue.lend(now)?.position
+}
+
+// Nor does the resume position pass one that's unfinished or awaited, unless a call names it.
+pub fn resume_later(edit queue: Queue, position: Int, events: [Event]) -> Int {
+  proved require queue.is_outstanding(position)
+  proved require every event in events { not lets_go(event, position) }
+  claim result == queue.resume_position() <= position and queue.is_outstanding(position)
+
+  for event in events {
+    invariant queue.is_outstanding(position)
+
+    apply(edit queue, event)
+  }
+
+  queue.resume_position()
+}
+
+spec fn lets_go(event: Event, position: Int) -> Bool {
+  match event {
+    :call(:finish(receipt)) => receipt.position == position
+    :call(:discard(named) | :write_off(named)) => named == position
+    else => false
+  }
+}
+
+// An awaited message has no keys, so only this keeps a later one from overtaking it.
+pub proof fn no_message_is_queued_past_an_awaited_one(queue: Queue, queued: Int, awaited: Int) {
+  require queue.has(queued), queue.is_awaited(awaited)
+  claim queued < awaited
+}
+
+fn apply(edit queue: Queue, event: Event) {
+  match event {
+    :call(call) => make_call(edit queue, call) catch _ {}
+    :restart(options) => queue = restart(queue, options)
+  }
+}
+
 // A generic method is proved for the types that it's called with, so this calls each that edits.
 fn make_call(edit queue: Queue, call: Call) {
   claim terminates
@@ -108,12 +170,13 @@ fn make_call(edit queue: Queue, call: Call) {
     :reclaim(now) => queue.reclaim(now)
     :retry(position) => queue.retry(position)
     :discard(position) => queue.discard(position)
+    :write_off(position) => queue.write_off(position)
   }
 }
 
 // This does the same for the other functions that have claims.
 pub fn read_a_new_queue(start: Int, key: Text) -> (Int, List<Int>, Bool, MonotonicTime?) {
   queue = Queue.new(start)
-  _ = (queue.size(), queue.keys(start))
+  _ = (queue.size(), queue.keys(start), queue.awaited())
   (queue.resume_position(), queue.set_aside(), queue.is_frozen(key), queue.next_deadline())
 }

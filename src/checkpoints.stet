@@ -34,7 +34,12 @@ pub fn make(end: Int, take unfinished: Tally) -> Checkpoint {
 pub fn unfinished_in(checkpoint: Checkpoint) -> Tally { checkpoint.unfinished }
 
 // Returns the positions of the unfinished messages, oldest first.
-pub fn Checkpoint.positions(self) -> List<Int> { @unfinished.positions() }
+pub fn Checkpoint.positions(self) -> List<Int> {
+  claim every position: Int { result.has(position) == (@attempts(position) is not none) }
+  claim every i in 1..result.size { result[i - 1] < result[i] }
+
+  @unfinished.positions()
+}
 
 // Returns the attempts that a message had used, or none if it wasn't unfinished.
 pub fn Checkpoint.attempts(self, position: Int) -> Int? { @unfinished.attempts(position) }
@@ -47,6 +52,7 @@ pub fn Checkpoint.resume_position(self) -> Int { @unfinished.oldest() else @end 
 pub fn Checkpoint.to_text(self) -> Text {
   var body = "{heading}{@end}"
   for position in @positions() {
+    prove @attempts(position) is not none  // This rules out the panic.
     attempts = @attempts(position) else panic("a position that's listed has attempts")
     body.add(" {position}:{attempts}")
   }
