@@ -1,6 +1,6 @@
 // What a queue needs in order to carry on after a restart.
 
-import ./seals { seal, unseal }
+import ./seals { is_sealed, seal, unseal }
 import ./tally { Tally }
 
 // A checkpoint's text begins with the name and version of its format.
@@ -62,6 +62,8 @@ pub fn Checkpoint.to_text(self) -> Text {
 
 // Reads back exactly what `to_text` returned, from a text or a file's bytes.
 pub fn Checkpoint.from_text(text: [u8]) -> Checkpoint fails BadCheckpoint {
+  claim (fails :damaged) == not is_sealed(text)
+
   body = unseal(text) else fail :damaged
   parse(body) else fail :unknown_format
 }
