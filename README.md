@@ -1,7 +1,7 @@
 # keylanes
 A work queue that lends unrelated messages in parallel, and keeps those that share any key in order, through timeouts and redeliveries. It's for a consumer of a log or a stream that wants many workers, but mustn't reorder changes to the same thing.
 
-Add it to your project with `stet add DIR local/keylanes`, where DIR is this folder. `Queue.new` draws a random id, so put the line `may use Random.bytes` under the package's entry in package.stet. To do without that grant, call `Queue.with_id`, and give each queue a different id yourself.
+Add it to your project with `stet add DIR local/keylanes`, where DIR is this folder. `Queue.new` and `Queue.restore` draw a random id, so put the line `may use Random.bytes` under the package's entry in package.stet. To do without that grant, call `Queue.with_id` or `Queue.restore_with_id`, and give each queue a different id yourself.
 
 ```stet
 import local/keylanes { Options, Queue }
@@ -26,7 +26,7 @@ The queue is a plain value that never waits or reads the clock. To have tasks sh
 
 | Call | What it does |
 |-|-|
-| `add(position, keys, message)` | Adds a message. Its position is its offset in the source. Positions have to rise, and may have gaps. |
+| `add(position, keys, message)` | Adds a message. Its position is its offset in the source. Positions have to rise, and may have gaps. Returns `:queued`, or after a restore perhaps `:passed_over`. To ignore that through a `shared port`, write `_ = Work.add(…)`. |
 | `lend(now)` | Takes back overdue loans, and then lends the oldest message that's ready, if there is one. |
 | `finish(receipt)` | Answers a loan with success. |
 | `give_back(receipt)` | Answers with failure. The message is ready again at once, or is set aside if that was its last attempt. |
@@ -36,30 +36,81 @@ The queue is a plain value that never waits or reads the clock. To have tasks sh
 | `set_aside()`, `is_frozen(key)` | Say which messages are set aside, and whether one of them has a key. |
 | `retry(position)` | Gives a message that's set aside all its attempts again. |
 | `discard(position)` | Gives up on one, and returns it. It counts as finished, so to keep it, save its `message` first. |
-| `resume_position()` | Returns the position of the oldest unfinished message, or else the one after the last that was added. Save it, and after a restart pass it as `start` and read from there. |
+| `resume_position()` | Returns the position of the oldest message that's unfinished or awaited. If there's none, it's the one after the last that was added, or the end of the checkpoint that was restored if that's later. |
+| `checkpoint()` | Returns what a new queue needs in order to carry on from here. It changes nothing. |
+| `awaited()` | Lists the positions that a restored queue still needs you to add, oldest first. |
+| `write_off(position)` | Gives up on an awaited message that the source no longer has. It counts as finished. |
 | `size()`, and `has`, `status`, `message`, `keys`, `attempts` and `deadline` of a position | Describe the unfinished messages. |
 | `is_open(receipt)` | Says whether a loan can still be answered. |
 | `id()` | Returns the queue's id, which each of its receipts has as `queue_id`. |
 
+## Carrying on after a restart
+A checkpoint has its end, which is how far the source has been read, and the position and attempts of each unfinished message. It has no messages, keys, options, receipts or times. `to_text` turns it into one line of printable ASCII, and `Checkpoint.from_text` refuses that line if it's been cut short or has a character changed.
+
+```stet
+import io
+import local/keylanes { Checkpoint, Options, Queue }
+
+const source: List<Text> = ["ann pays bo", "bo closes his account"]
+const options = Options { max_attempts: 3 }
+
+fn open_queue() -> Queue<Text, Text> {
+  saved = io.read("checkpoint") catch e {
+    if e.reason is :missing { return Queue.new(0, options) }
+    fail e
+  }
+
+  Queue.restore(Checkpoint.from_text(saved), options)
+}
+
+fn save(queue: Queue<Text, Text>) { io.save("checkpoint", queue.checkpoint().to_text()) }
+
+fn main() {
+  var queue = open_queue()
+  for position in queue.resume_position()..source.size {
+    queue.add(position, ["bo"], source[position])
+  }
+
+  while queue.lend(Clock.monotonic()) is some(loan) {
+    save(queue)  // If the work crashes the program, this attempt still counts.
+    Console.print(loan.message)
+    queue.finish(loan.receipt)
+  }
+
+  save(queue)
+}
+```
+
+- **Work and attempts since the last checkpoint are forgotten.** An open loan counts as a used attempt, so a message that crashes your program runs out of attempts only if you save between its loan and its work. Each save costs time for every unfinished message, so with a large backlog, save less often.
+- **The source must give the same messages at the same positions.** The queue knows a message only by its position, and can't tell if it has changed.
+- **Each unfinished message is *awaited* until you add it again.** Until then it isn't in `size()`, has no status and freezes nothing. Adding a position beyond it fails with `:beyond_awaited(oldest)`. If the source no longer has it, call `write_off`. Once you've read all that the source has, check `awaited()` too.
+- **An awaited message comes back with its attempts.** If they reach the new queue's limit, it's set aside at once, showing that limit. But if its keys put it behind an earlier unfinished message, it waits, with no attempts used.
+- **Any other position before the checkpoint's end is passed over,** and is never lent. You needn't offer those. If you do, they count as added, so positions still have to rise.
+
+You can also save just `resume_position()`, pass it to `Queue.new` as `start`, and read from there. That forgets all attempts, and repeats the messages past it that had finished.
+
 ## What your program has to handle
-- **Work can be repeated.** A message may be lent again after its work was done. After a restart, you'll also read again the messages past the resume position that had finished.
+- **Work can be repeated.** A message may be lent again after its work was done. After a restart, so may one that finished since the checkpoint.
 - **A timeout doesn't stop a worker.** Once a loan is taken back, answering it fails with `LoanEnded`, but its worker may still be running. So end the work by `loan.deadline`, or move the deadline.
-- **A receipt is only for its own queue.** Any other refuses it with `LoanEnded`, unless the two have the same id. Those that do can mistake each other's receipts for their own, and finish a message whose worker never answered. So never give `with_id` the same id twice, even for a queue that replaces another.
+- **A receipt is only for its own queue.** Any other refuses it with `LoanEnded`, unless the two have the same id. Those that do can mistake each other's receipts for their own, and finish a message whose worker never answered. So never give `with_id` or `restore_with_id` the same id twice, even for a queue that replaces another.
 - **A copy of a queue has its id,** so lend from only one of the two. `List.filled(n, Queue.new())` makes copies, and a constant or a field's default gives every queue the same id too. For a queue for each partition, write `List.filled_by(n, _ => Queue.new())`.
 - **A message that's set aside stays until you retry or discard it.** It holds back the resume position too, so watch `set_aside()`.
 - **There's no limit on the backlog,** since messages behind a frozen key could fill any limit and stop all the rest. To bound memory, pause your reader when `size()` is large.
 - **Each loan copies its message,** and so does a call of `message`. Wrap a large one in `Frozen`.
 
-A message with a few Int keys takes about a microsecond from `add` to `finish`, with a backlog of half a million (test/scale.stet).
+A message with a few Int keys takes about a microsecond from `add` to `finish`, with a backlog of half a million (test/scale.stet). Saving and restoring it takes about another.
 
 ## What's proved
 - Two messages that share a key are never on loan together, and a message can't be finished or discarded while an earlier one that shares a key is unfinished.
 - A message waits exactly when an earlier, unfinished one shares a key with it, and `lend` returns the oldest that's ready. So whatever is frozen, a group of messages that isn't linked to it always has one that's ready or on loan.
-- The resume position is exactly as the table says. It never passes an unfinished message, and never moves back.
-- A message stays in the queue until it's finished or discarded, and `keys` returns its keys just as they were added. `size` starts at 0, and goes up or down by one only as a message is added or leaves.
+- The resume position is exactly as the table says. It never passes a message that's unfinished or awaited, and never moves back.
+- A message stays in the queue until it's finished or discarded, and `keys` returns its keys just as they were added. `size` starts at 0, and goes up or down by one only as a message is queued or leaves.
 - `lend` and `reclaim` take back exactly the loans that are overdue. No loan is overdue as it's made, unless `now` is `distant_future()`.
-- A message is set aside exactly when its last attempt fails, and never before it has been lent. `set_aside()` lists just those messages, once each and oldest first, and `is_frozen` is true of just their keys.
+- A message is set aside exactly when its last attempt fails, or it comes back from a checkpoint with none left. It always has at least one attempt used. `set_aside()` lists just those messages, once each and oldest first, and `is_frozen` is true of just their keys.
 - A message has at most one open receipt, and an answer is accepted exactly when its receipt is open. One that has ended never opens again, and one from a queue with another id is never open.
+- A checkpoint has just the messages that are unfinished or awaited, with their attempts, and its end never moves back. A restored queue awaits just those, and `add` queues, passes over or refuses each position as described above.
+- Through any calls and restarts, with any options, a message that had finished by the checkpoint is never lent again. One that hadn't stays unfinished or awaited until a call finishes it, discards it or writes it off. No message is queued past an awaited one, so a restart lets none overtake it.
+- If a checkpoint's text is accepted, then it's refused once it's cut short or has any one byte changed. That it reads back as the same checkpoint is only tested.
 - A call that's refused changes nothing, and its failure has the right cause or position.
 - Each call that edits the queue comes to an end. None of the package's lookups fails, and none of its calls of `panic` is reached.
 
@@ -74,10 +125,11 @@ The claims are in keylanes.stet and proved.stet, and those that they rest on are
 
 ### What's only tested
 - Other types of key and message. One test compares the queue with a plain model, and test/release.sh releases a program that has types of its own.
-- That `Queue.new` gives each queue a different id. It's random, so two match by chance about once in 2^63.
-- That no message is skipped or reordered when a consumer crashes and resumes, while its old workers still answer.
+- That `Queue.new` and `Queue.restore` give each queue a different id. It's random, so two match by chance about once in 2^63.
+- That a checkpoint's text is printable, and reads back as the same checkpoint.
+- That no message is skipped or reordered when a consumer crashes and goes back to the text or the position that it saved, while its old workers still answer.
 - Tasks that share a queue, in a simulation of workers that race. test/sharing.sh checks that a `shared port` can have every method.
 - The default options, and the words of each failure.
-- That a message doesn't cost much more as the backlog grows.
+- That a message doesn't cost much more as the backlog grows, and that a checkpoint doesn't as more messages finish.
 
 That a timeout is positive, and that a message has at least one attempt, are checked at run time.

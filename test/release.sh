@@ -14,9 +14,14 @@ rm -f src/main.tests
 stet add "$package" local/keylanes
 echo '  may use Random.bytes' >> package.stet
 
-# The program is the README's example, and then each call that edits, on types of the user's own.
-sed -n '/^```stet$/,/^```$/p' "$package/README.md" | grep -v '^```' \
-  | sed 's/^fn main()/fn example()/' > src/main.stet
+readme_example() {
+  awk -v wanted="$1" '/^```$/ { inside = 0 } inside; /^```stet$/ { inside = (++seen == wanted) }' \
+    "$package/README.md" | sed 's/^fn main()/pub fn example()/'
+}
+
+# The program is the README's examples, and then each call that edits, on types of the user's own.
+readme_example 2 > src/restarting.stet
+{ echo 'import ./restarting'; readme_example 1; } > src/main.stet
 cat >> src/main.stet <<'END'
 
 type Account = user(Int) | shop(Text)
@@ -24,6 +29,7 @@ data Payment { amount: F64 }
 
 fn main() {
   example()
+  restarting.example()
 
   now = Clock.monotonic()
   var queue = Queue<Account, Payment>.with_id(1, options: Options { max_attempts: 1 })
@@ -34,12 +40,17 @@ fn main() {
   if queue.lend(now) is some(loan) { queue.set_deadline(loan.receipt, now) }
   queue.reclaim(now)
   Console.print("frozen: {queue.is_frozen(:shop("tea"))}, size: {queue.size()}")
+  var restored = Queue<Account, Payment>.restore_with_id(2, queue.checkpoint(), queue.options)
+  restored.add(0, [:user(1)], Payment { amount: 1.5 })
+  Console.print("set aside again: {restored.set_aside()}, awaited: {restored.awaited()}")
+  restored.write_off(1)
   Console.print("discarded: {queue.discard(0).amount}")
   if queue.lend(now) is some(loan) { queue.finish(loan.receipt) }
   Console.print("resume from: {queue.resume_position()}")
 }
 END
 
+stet needs src/main.stet --fix
 stet release
 out/main > printed
 diff - printed <<'END'
@@ -47,7 +58,14 @@ ann pays bo
 bo closes his account
 cy opens an account
 set aside: [], resume from: 3
+ann pays bo
+bo closes his account
 frozen: true, size: 2
+set aside again: [0], awaited: [1]
 discarded: 1.5
 resume from: 2
 END
+
+# A second run finds the checkpoint that the first saved, and doesn't do those two messages again.
+out/main > printed_again
+sed 5,6d printed | diff - printed_again

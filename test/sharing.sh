@@ -2,7 +2,9 @@
 # Checks that tasks can share a queue and still make every call, including any that's added later.
 set -eu
 
-methods=$(sed -nE 's/^pub fn Queue\.([a-z0-9_]+)(<.*>)?\(((edit |take )?self\b.*)?$/\1/p' \
+# A long signature has its first parameter on the next line, so that line is joined to it.
+methods=$(sed -nE -e '/^pub fn .*\($/N' \
+  -e 's/^pub fn Queue\.([a-z0-9_]+)(<.*>)?\(\s*(edit |take )?self\b.*/\1/p' \
   keylanes.stet | paste -sd, -)
 
 mkdir -p tmp
