@@ -379,12 +379,12 @@ pub fn Queue.reclaim(edit self, now: MonotonicTime) {
   while @loans.earliest() is some((deadline, position)) and deadline <= now {
     invariant every p: Int { @status_at(p, now) == (old self).status_at(p, now) }
     invariant every p: Int { not @loans.has(p) or @deadline(p) == (old self).deadline(p) }
-    invariant @id() == (old self).id()
     invariant every r: Receipt {
       @has_issued(r) == (old self).has_issued(r)
         and @is_open(r) == ((old self).is_open(r) and @loans.has(r.position))
     }
 
+    // Messages only move from the loans to one of the other two sets.
     invariant identical(self, Queue { ..old self, ready: @ready, loans: @loans, aside: @aside })
     decreases @loans.count()
 

@@ -38,14 +38,6 @@ pub proof fn a_change_breaks_the_seal(text: [u8], at: Int, byte: u8) {
   require is_sealed(text), 0 <= at < text.size, byte != text[at]
   claim not is_sealed(text.with_item_at(at, byte))
 
-  changed = text.with_item_at(at, byte)
   size = text.size - digits - 1
-  if at < size {
-    crc32_shows_change(0, text[..size], at, byte)
-    prove changed[..size] == text[..size].with_item_at(at, byte)
-    prove changed[size + 1..] == text[size + 1..]
-  } else {
-    prove changed[..size] == text[..size]
-    prove at == size or changed[size + 1..][at - size - 1] != text[size + 1..][at - size - 1]
-  }
+  if at < size { crc32_shows_change(0, text[..size], at, byte) }
 }
