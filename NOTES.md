@@ -25,15 +25,9 @@
 - A message with no keys waits for nothing, and a key that's repeated in a message counts once.
 - A position can be any Int but the largest, which has none after it to resume from.
 - Only the keys of a message that's set aside are called frozen. A message that's waiting behind it still holds back later ones on its own other keys.
-
-### Checkpoints
-- Taking one is always allowed, and changes nothing. It has its end, and each unfinished message's position and attempts used, counting an open loan. Its size and cost never grow with the finished messages.
-- Its text is one line of printable ASCII, with no line ending. Only that exact text is read back.
-- A restored queue has a new id and the caller's options, and starts at the checkpoint's resume position.
-- Each unfinished message is awaited until it's added again or written off. Until then it isn't in the size, has no status or attempts to show, and freezes nothing.
-- The resume position is that of the oldest message that's unfinished or awaited, or else the later of the checkpoint's end and the position after the last one added.
-- `add` refuses a position that's out of order, then the largest Int, and then one that's beyond an awaited position, naming the oldest.
-- An awaited message is queued with its attempts. If they reach the new limit, it's set aside at once, and shows the limit. If it's behind an earlier unfinished message, it waits with no attempts used.
-- Any other position before the checkpoint's end is passed over, and counts as added. That includes one that was written off, or was a gap.
-- Any awaited position can be written off, and no other. It then counts as finished.
-- A restored queue's checkpoint keeps the messages that are still awaited, with their attempts as they were saved, and its end never moves back.
+- A checkpoint's size, and the time to take it, never grow with the finished messages.
+- A checkpoint's text has no line ending, and is refused if one is added.
+- A restored queue's `next_position` starts at the checkpoint's resume position.
+- `add` refuses a position that's out of order, or is the largest Int, before it looks for an awaited one.
+- Any awaited position can be written off, and no other. One that has been is passed over if it's added, as is one that was a gap in the source.
+- A restored queue's checkpoint keeps the attempts of the messages that are still awaited as they were saved, whatever the new limit.

@@ -45,7 +45,7 @@ The queue is a plain value that never waits or reads the clock. To have tasks sh
 | `id()` | Returns the queue's id, which each of its receipts has as `queue_id`. |
 
 ## Carrying on after a restart
-A checkpoint has its end, which is how far the source has been read, and the position and attempts of each unfinished message. It has no messages, keys, options, receipts or times. `to_text` turns it into one line of printable ASCII, and `Checkpoint.from_text` refuses that line if it's been cut short or has a character changed.
+A checkpoint has its end, which is how far the source has been read, and the position and attempts of each unfinished message. It has no messages, keys, options, receipts or times. `to_text` turns it into one line of printable ASCII, and `Checkpoint.from_text` refuses that line if it's been cut short or has a character changed. To look inside one, use its `end`, `positions()`, `attempts(position)` and `resume_position()`.
 
 ```stet
 import io
