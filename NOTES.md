@@ -1,12 +1,11 @@
 # Notes
 
 ## Open questions about the spec
-- **Does every awaited message that has to wait lose its attempts, or only one that has reached the limit?** The ticket's case shows only the second kind. Here every one does, so a message that's waiting never has attempts used.
-- **May a message be written off ahead of an earlier one that shares a key?** A write-off counts as finishing, but a checkpoint has no keys, and the ticket's third case does just that. So here it may, and rule 2 leaves write-offs out.
+- **Should hurrying a message also hurry the earlier ones that it's waiting for?** Each of the ticket's cases gives every message a key of its own. Rules 1 and 2 don't let an urgent message pass an earlier one that shares a key, so it waits. Here the earlier ones keep their turn, since the ticket has the others lent "as today". So if a stolen card has a payment deep in the backlog, the caller has to hurry that too, or the block gains little.
 
 ## Rules that must always hold
-1. Two messages that share a key are never on loan together.
-2. Messages that share a key finish in the order that they arrived, through any number of restarts. Only a write-off can come out of turn.
+1. Two messages that share a key are never on loan together, even if one is urgent.
+2. Messages that share a key finish in the order that they arrived, through any number of restarts, and whichever are urgent. Only a write-off can come out of turn.
 3. A message waits only for earlier, unfinished messages that share a key with it. So a frozen key delays only the messages that are linked to it through shared keys.
 4. The resume position never passes a message that's unfinished or awaited, through any number of restarts. One that's set aside is unfinished, so it holds the position back.
 5. No message is lost. One that isn't answered comes back after the timeout, and one that keeps failing is set aside, with its keys frozen.
@@ -14,6 +13,8 @@
 7. Nor does an answer with the receipt of a queue that has another id.
 8. After a restore, no message that had finished by the checkpoint is lent again, and none that was unfinished is skipped unless the caller discards it or writes it off.
 9. A checkpoint's text is refused if it's cut short, or has any one character changed.
+10. A message that's been hurried stays urgent until it leaves the queue, through failures, timeouts and retries.
+11. A queue in which nothing is hurried lends the oldest message that's ready, and is no slower for being able to hurry.
 
 ## Other rules
 - A freeze ends when the caller retries or discards the message that was set aside. A discarded message counts as finished.
@@ -29,5 +30,10 @@
 - A checkpoint's text has no line ending, and is refused if one is added.
 - A restored queue's `next_position` starts at the checkpoint's resume position.
 - `add` refuses a position that's out of order, or is the largest Int, before it looks for an awaited one.
-- Any awaited position can be written off, and no other. One that has been is passed over if it's added, as is one that was a gap in the source.
+- Every awaited message that has to wait behind another loses its attempts, even if it's under the limit. So a message that's waiting never has attempts used.
+- Any awaited position can be written off at any time, even ahead of an earlier message that shares a key, and no other position can. One that has been is passed over if it's added, as is one that was a gap in the source.
 - A restored queue's checkpoint keeps the attempts of the messages that are still awaited as they were saved, whatever the new limit.
+- Of the messages that are ready, the urgent ones are lent first, oldest first, and then the others.
+- Any message that's in the queue can be hurried, and any other position is refused. Hurrying changes nothing but the message's urgency.
+- An urgent message that's waiting or set aside holds back only the messages that it would hold back anyway.
+- A checkpoint doesn't record urgency, so no message is urgent as it's added, even after a restore.
