@@ -15,6 +15,7 @@ import ./src/checkpoints
 import ./src/loans { Loans }
 import ./src/order { Order }
 import ./src/positions { Positions }
+import ./src/ready { Ready }
 import ./src/tally { Tally }
 
 pub type BadCheckpoint = checkpoints.BadCheckpoint
@@ -75,6 +76,12 @@ NotAwaited is Shown {
   fn text(self) -> Text { "there's no message awaited at {@position}" }
 }
 
+pub data NotInQueue { position: Int }
+
+NotInQueue is Shown {
+  fn text(self) -> Text { "there's no message in the queue at {@position}" }
+}
+
 type Entry<T: Owned> { message: T, attempts: Int }
 
 // K is the type of the keys, and T of the messages.
@@ -84,7 +91,7 @@ pub type Queue<K: Key + Copy + Owned, T: Copy + Owned> {
   entries: Map<Int, Entry<T>>,
   order: Order<K>,
   unfinished: Positions,
-  ready: Positions,
+  ready: Ready,
   loans: Loans,
   aside: Positions,
   restored_end: Int,  // The end of the checkpoint that it was restored from, or else its start.
@@ -184,7 +191,7 @@ pub fn Queue.with_id(id: Int, start: Int = 0, options: Options = Options {}) -> 
     entries: Map(),
     order: Order.new(),
     unfinished: Positions.new(),
-    ready: Positions.new(),
+    ready: Ready.new(),
     loans: Loans.new(id),
     aside: Positions.new(),
     restored_end: start,
@@ -284,8 +291,8 @@ pub fn Queue.add(edit self, position: Int, take keys: List<K>, take message: T) 
   :queued
 }
 
-// Takes back the loans that are overdue, and then lends the oldest message that's ready, if there
-// is one. The loan has a copy of the message.
+// Takes back the loans that are overdue, and then lends a message that's ready, if there is one.
+// That's the oldest urgent one, or else the oldest. The loan has a copy of the message.
 pub fn Queue.lend(edit self, now: MonotonicTime) -> Loan<T>? {
   claim every p: Int {
     if (old self).status_at(p, now) == :ready { result is some(loan) and loan.position <= p }
@@ -312,8 +319,7 @@ pub fn Queue.lend(edit self, now: MonotonicTime) -> Loan<T>? {
   claim every p: Int { result?.position == p or @has_aged(old self, p, now) }
 
   @reclaim(now)
-  position = try @ready.oldest()
-  @ready.remove(position)
+  position = try @ready.pop()
   deadline = now + @options.timeout
   receipt = @loans.open(position, now, deadline)
   prove @entries.has(position)  // This rules out the panic.
@@ -392,6 +398,14 @@ pub fn Queue.reclaim(edit self, now: MonotonicTime) {
   }
 }
 
+// Makes a message urgent until it leaves the queue, so that whenever it's ready, it's lent ahead of
+// those that aren't urgent. It still waits for any earlier message that shares a key with it, and
+// doesn't make that one urgent.
+pub fn Queue.hurry(edit self, position: Int) fails NotInQueue {
+  if not @has(position) { fail NotInQueue { position } }
+  @ready.hurry(position)
+}
+
 // Makes a message that was set aside ready again, with all its attempts.
 pub fn Queue.retry(edit self, position: Int) fails NotSetAside {
   claim succeeds == ((old self).status(position) == :set_aside)
@@ -462,6 +476,7 @@ fn Queue.remove(edit self, position: Int) -> T {
   @loans.close(position)
   @aside.remove(position)
   @unfinished.remove(position)
+  @ready.forget(position)
   @ready.add_all(@order.remove(position))
   prove @entries.has(position)  // This rules out the panic.
   entry = @entries.swap_remove(position) else panic("a message that was lent has an entry")
@@ -556,6 +571,9 @@ pub fn Queue.size(self) -> Size {
 
 // Returns whether there's an unfinished message at a position.
 pub fn Queue.has(self, position: Int) -> Bool { @entries.has(position) }
+
+// Returns whether there's an unfinished message at a position, and it's been hurried.
+pub fn Queue.is_urgent(self, position: Int) -> Bool { @ready.is_urgent(position) }
 
 // Returns a copy of a message, since a borrow couldn't be returned through a shared port.
 pub fn Queue.message(self, position: Int) -> T? { @entries.get(position)?.message }

@@ -292,4 +292,5 @@ test "each refusal says what was wrong" {
   expect complaint_of(() => queue.retry(7)) == "there's no message set aside at 7"
   expect complaint_of(() => queue.discard(9)) == "there's no message set aside at 9"
   expect complaint_of(() => queue.write_off(8)) == "there's no message awaited at 8"
+  expect complaint_of(() => queue.hurry(7)) == "there's no message in the queue at 7"
 }

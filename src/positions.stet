@@ -37,14 +37,11 @@ pub fn Positions.add(edit self, position: Int) {
   _ = @members.put(position, ())
 }
 
-pub fn Positions.add_all(edit self, positions: [Int]) {
-  claim every p: Int { @has(p) == ((old self).has(p) or positions.has(p)) }
-
-  for position in positions { @add(position) }
-}
-
 pub fn Positions.remove(edit self, position: Int) {
   claim every p: Int { @has(p) == ((old self).has(p) and p != position) }
 
   _ = @members.remove(position)
 }
+
+// Removes the oldest position, and returns it.
+pub fn Positions.pop_oldest(edit self) -> Int? { @members.pop_first()?.key }
