@@ -23,10 +23,19 @@ type Step =
   | discard(u8)
   | restart(Limit)
   | write_off(u8)
+  | hurry(u8)
 
 // Loans are numbered in the order that they're made.
 type State = queued | lent(Int, MonotonicTime) | aside
-type Message { position: Int, keys: List<Label>, attempts: Int = 0, state: State = :queued }
+
+type Message {
+  position: Int,
+  keys: List<Label>,
+  attempts: Int = 0,
+  state: State = :queued,
+  is_urgent: Bool = false,
+}
+
 type Saved { position: Int, attempts: Int }
 
 type Model {
@@ -60,6 +69,12 @@ fn Model.status(self, at: Int) -> Status {
       if is_behind { :waiting } else { :ready }
     }
   }
+}
+
+// Returns the index of the message that's lent next.
+fn Model.next_to_lend(self) -> Int? {
+  ready = List.filled_by(@messages.size, at => at).filter(at => @status(at) == :ready)
+  ready.first_where(at => @messages[at].is_urgent) else ready.first()
 }
 
 fn Model.find_loan(self, number: Int) -> Int? {
@@ -121,6 +136,7 @@ fn Pair.apply(edit self, step: Step) {
     }
     :restart(max_attempts) => @restart(max_attempts)
     :write_off(pick) => @write_off(@model.next_position - 1 + Int(pick) % 8)
+    :hurry(pick) => @hurry(@model.next_position + 1 - Int(pick) % 16)
   }
 
   @compare()
@@ -172,23 +188,31 @@ fn Pair.write_off(edit self, position: Int) {
   }
 }
 
+fn Pair.hurry(edit self, position: Int) {
+  if @model.messages.find_where(message => message.position == position) is some(at) {
+    @queue.hurry(position)
+    @model.messages[at].is_urgent = true
+  } else {
+    expect @queue.hurry(position) fails keylanes.NotInQueue { .. }
+  }
+}
+
 fn Pair.lend(edit self) {
   lent = @queue.lend(@now)
   @model.reclaim(@now)
-  for at in 0..@model.messages.size {
-    if @model.status(at) != :ready { continue }
-    edit message = @model.messages[at]
-    message.attempts += 1
-    message.state = :lent(@receipts.size, @now + timeout)
-
-    loan = lent else panic("a ready message wasn't lent")
-    expect loan.position == message.position and loan.message == "message {message.position}"
-    expect loan.attempt == message.attempts and loan.deadline == @now + timeout
-    @receipts.push(loan.receipt)
+  at = @model.next_to_lend() else {
+    expect lent is none
     return
   }
 
-  expect lent is none
+  edit message = @model.messages[at]
+  message.attempts += 1
+  message.state = :lent(@receipts.size, @now + timeout)
+
+  loan = lent else panic("a ready message wasn't lent")
+  expect loan.position == message.position and loan.message == "message {message.position}"
+  expect loan.attempt == message.attempts and loan.deadline == @now + timeout
+  @receipts.push(loan.receipt)
 }
 
 // Returns a loan's number and its message's index. If it has ended, every answer has to be refused.
@@ -229,6 +253,11 @@ fn Pair.compare(self) {
   expect checkpoint.end == @model.end()
   expect checkpoint.positions() == outstanding.map(saved => saved.position)
   for saved in outstanding { expect checkpoint.attempts(saved.position) == saved.attempts }
+
+  for position in -1..=@model.end() + 1 {
+    expect @queue.is_urgent(position)
+      == messages.any(message => message.position == position and message.is_urgent)
+  }
 
   var deadlines = List<MonotonicTime>()
   for at, message in messages {
@@ -303,4 +332,27 @@ test "the queue agrees with a plain list over a long run of restarts" {
   }
 
   expect set_aside_at_once > 0
+}
+
+// Messages are hurried whatever their status, and some are urgent when the queue restarts.
+test "the queue agrees with a plain list over a long run of hurrying" {
+  var pair = Pair {}, rng = random.new(each(1..=4))
+  var hurried_while = Set<Status>()
+  for _ in 0..2000 {
+    step: Step = match rng.below(64) {
+      0 => :restart(Limit(1 + rng.below(3)))
+      1..=8 => :add(0, random_keys(edit rng))
+      9..=20 => :hurry(u8(rng.below(16)))
+      else => busy_step(edit rng)
+    }
+
+    before = copy pair.model
+    pair.apply(step)
+    if step is not :hurry(_) { continue }
+    for at, message in pair.model.messages {
+      if message.is_urgent != before.messages[at].is_urgent { hurried_while.add(before.status(at)) }
+    }
+  }
+
+  expect hurried_while.size == Status.all.size
 }
