@@ -24,6 +24,9 @@ shared port Work = Queue<u8, Text> {
   checkpoint,
   awaited,
   write_off,
+  has,
+  hurry,
+  is_urgent,
 }
 
 shared port Witness = Observations { lent, given_back, finished, resumed_from, has_finished }
@@ -113,6 +116,45 @@ test "workers that race keep the order, and finish all that isn't linked to a fr
   }
 
   expect Work.set_aside() == [3] and Work.resume_position() == 3 and Work.size() == 3
+}
+
+// Hurries messages at any stage. Each one that's accepted has to stay urgent until it finishes.
+fn hurry_at_random() {
+  var hurried = Set<Int>()
+  for _ in 0..20 {
+    position = Sim.below(source.size)
+    if Work.has(position) {
+      Work.hurry(position)
+      hurried.add(position)
+    } else {
+      expect Work.hurry(position) fails keylanes.NotInQueue { .. }
+    }
+
+    _ = tasks.sleep(Sim.below(4) * 200ms)
+    for earlier in hurried {
+      expect Work.is_urgent(earlier) == not Witness.has_finished(earlier)
+    }
+  }
+}
+
+test "workers keep the order while other tasks hurry messages"
+    with Work = Queue<u8, Text>.new(0, Options { timeout, max_attempts }),
+      Witness = Observations {} {
+  sim.set_max_delay(100ms)
+  until = Clock.monotonic() + 60s
+  simulate(() => {
+    _ = tasks.all(
+      read_source,
+      () => tasks.map_index(2, _ => hurry_at_random()),
+      () => tasks.map_index(2, _ => run_worker(until)),
+    )
+  })
+
+  for position in 0..source.size {
+    expect Witness.has_finished(position) == not linked_to_x.has(position)
+  }
+
+  expect Work.set_aside() == [3] and Work.size() == 3
 }
 
 const finished_before_the_crash = [1, 9]
