@@ -28,6 +28,20 @@ TooSlow is Shown {
   }
 }
 
+type TookTooLong { load: Text, took: Duration }
+
+TookTooLong is Shown {
+  fn text(self) -> LogLine { "{@load}: that took {@took}" }
+}
+
+type OutOfTurn { lent: Int, expected: Int }
+
+OutOfTurn is Shown {
+  fn text(self) -> LogLine {
+    "message {@lent} was lent when it was the turn of {@expected}"
+  }
+}
+
 fn finish_all(edit queue: Work, now: MonotonicTime) -> Int {
   var finished = 0
   while queue.lend(now) is some(loan) {
@@ -137,6 +151,41 @@ fn checkpoints_after_a_backlog(count: Int, now: MonotonicTime) -> Int {
   taken
 }
 
+// The newer half is hurried, newest first, and has to be lent before the older half.
+fn half_hurried(count: Int, now: MonotonicTime) -> Int {
+  var queue = Work.new(0, Options { timeout: 10s, max_attempts: 2 }), finished = 0
+  for position in 0..count { queue.add(position, [position], position) }
+  for position in reverse count / 2..count { queue.hurry(position) }
+  while queue.lend(now) is some(loan) {
+    expected = (count / 2 + finished) % count
+    if loan.position != expected { fail OutOfTurn { lent: loan.position, expected } }
+    queue.finish(loan.receipt)
+    finished += 1
+  }
+
+  finished
+}
+
+// The newer half is urgent but waits for the older half, so `lend` mustn't look through it.
+fn urgent_but_waiting(count: Int, now: MonotonicTime) -> Int {
+  var queue = Work.new()
+  for position in 0..count { queue.add(position, [0], position) }
+  for position in count / 2..count { queue.hurry(position) }
+  finish_all(edit queue, now)
+}
+
+// The million messages have to take a few seconds at most.
+fn hurry_half_a_million() {
+  count = 1_000_000
+  load = "half of a million messages are hurried"
+  start = Clock.monotonic()
+  finished = half_hurried(count, start)
+  took = Clock.monotonic() - start
+  if finished != count { fail WrongCount { load, finished, count } }
+  if took > 10s { fail TookTooLong { load, took } }
+  Console.print("{load}: {took.ms()} ms in all")
+}
+
 // Returns the time that `large` messages take, in loads of `count`.
 fn time<E>(load: Str, count: Int, run: fn(Int, MonotonicTime) -> Int fails E) -> Duration
     fails E | WrongCount {
@@ -174,4 +223,7 @@ fn main() {
   measure("a backlog is saved and restored", all_restored)
   measure("a backlog is saved and written off", all_written_off)
   measure("checkpoints after a backlog has finished", checkpoints_after_a_backlog)
+  measure("half of a backlog is hurried", half_hurried)
+  measure("urgent messages wait behind a backlog", urgent_but_waiting)
+  hurry_half_a_million()
 }
