@@ -107,6 +107,9 @@ pub type Queue<K: Key + Copy + Owned, T: Copy + Owned> {
   }
   claim every p: Int { not (@ready.has(p) and @loans.has(p)) }
   claim every p: Int { not (@aside.has(p) and (@ready.has(p) or @loans.has(p))) }
+  claim every p: Int {
+    if @is_urgent(p) { @has(p) }
+  }
   claim @awaiting.fits_before(@restored_end)
   claim every p: Int {
     if @is_awaited(p) { p >= @next_position }
@@ -157,6 +160,10 @@ pub type Queue<K: Key + Copy + Owned, T: Copy + Owned> {
     every p: Int {
       if (old self).is_outstanding(p) { @is_outstanding(p) }
     }
+  }
+  // A message stays urgent for as long as it's in the queue, and only `hurry` makes one urgent.
+  claim every pub method except [hurry] {
+    every p: Int { @is_urgent(p) == ((old self).is_urgent(p) and @has(p)) }
   }
   // Whichever call lets it go, it was on loan or set aside, and overtakes nothing on its keys.
   claim every pub method {
@@ -295,7 +302,9 @@ pub fn Queue.add(edit self, position: Int, take keys: List<K>, take message: T) 
 // That's the oldest urgent one, or else the oldest. The loan has a copy of the message.
 pub fn Queue.lend(edit self, now: MonotonicTime) -> Loan<T>? {
   claim every p: Int {
-    if (old self).status_at(p, now) == :ready { result is some(loan) and loan.position <= p }
+    if (old self).status_at(p, now) == :ready {
+      result is some(loan) and (loan.position == p or @goes_before(loan.position, p))
+    }
   }
 
   claim if result is some(loan) {
@@ -390,6 +399,8 @@ pub fn Queue.reclaim(edit self, now: MonotonicTime) {
         and @is_open(r) == ((old self).is_open(r) and @loans.has(r.position))
     }
 
+    invariant every p: Int { @is_urgent(p) == (old self).is_urgent(p) }
+
     // Messages only move from the loans to one of the other two sets.
     invariant identical(self, Queue { ..old self, ready: @ready, loans: @loans, aside: @aside })
     decreases @loans.count()
@@ -402,6 +413,17 @@ pub fn Queue.reclaim(edit self, now: MonotonicTime) {
 // those that aren't urgent. It still waits for any earlier message that shares a key with it, and
 // doesn't make that one urgent.
 pub fn Queue.hurry(edit self, position: Int) fails NotInQueue {
+  claim succeeds == (old self).has(position)
+  claim if fails NotInQueue { position: named } { named == position }
+  claim if fails { identical(self, old self) }
+  claim every p: Int {
+    @is_urgent(p) == ((old self).is_urgent(p) or (succeeds and p == position))
+  }
+
+  // Nothing else changes, so each loan keeps its receipt, and a checkpoint is as it was.
+  claim every p: Int { @has_same_standing(old self, p) }
+  claim identical(self, Queue { ..old self, ready: @ready })
+
   if not @has(position) { fail NotInQueue { position } }
   @ready.hurry(position)
 }
@@ -657,6 +679,11 @@ pub spec fn Queue.share_a_key(self, a: Int, b: Int) -> Bool {
 
 pub spec fn Queue.is_behind_another(self, position: Int) -> Bool {
   any earlier: Int { earlier < position and @share_a_key(earlier, position) }
+}
+
+// Of two messages that are both ready, `a` is lent before `b`.
+pub spec fn Queue.goes_before(self, a: Int, b: Int) -> Bool {
+  (@is_urgent(a) and not @is_urgent(b)) or (@is_urgent(a) == @is_urgent(b) and a < b)
 }
 
 // Both queues have the same message at a position, with the same keys, or neither has one.

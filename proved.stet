@@ -81,6 +81,7 @@ pub type Call =
   | retry(Int)
   | discard(Int)
   | write_off(Int)
+  | hurry(Int)
 
 // Once a loan has ended, its worker can't finish the message, whatever calls come in between.
 pub fn answer_too_late(edit queue: Queue, receipt: Receipt, calls: [Call]) {
@@ -96,11 +97,53 @@ pub fn answer_too_late(edit queue: Queue, receipt: Receipt, calls: [Call]) {
   queue.finish(receipt)
 }
 
+// Whatever calls come in between, a message that's been hurried is never left ready while one that
+// isn't urgent is lent.
+pub fn lend_after_hurrying(
+  edit queue: Queue,
+  position: Int,
+  calls: [Call],
+  now: MonotonicTime,
+) -> Int? {
+  proved require queue.has(position)
+  claim succeeds and queue.is_urgent(position) == queue.has(position)
+  claim if succeeds and queue.status(position) == :ready {
+    result is some(lent) and queue.is_urgent(lent)
+  }
+
+  queue.hurry(position)
+  for call in calls {
+    invariant queue.is_urgent(position) or queue.has_finished(position)
+
+    make_call(edit queue, call) catch _ {}
+  }
+
+  queue.lend(now)?.position
+}
+
+// If nothing is hurried, then no message is left ready while a later one is lent.
+pub fn lend_without_hurrying(edit queue: Queue, calls: [Call], now: MonotonicTime) -> Int? {
+  proved require every p: Int { not queue.is_urgent(p) }
+  proved require every call in calls { call is not :hurry(_) }
+  claim every p: Int {
+    if queue.status(p) == :ready { result is some(lent) and lent < p }
+  }
+
+  for call in calls {
+    invariant every p: Int { not queue.is_urgent(p) }
+
+    make_call(edit queue, call) catch _ {}
+  }
+
+  queue.lend(now)?.position
+}
+
 // A restart, with any options, neither forgets a message nor brings one back.
 pub fn restart(queue: Queue, options: Options) -> Queue {
   claim every p: Int { result.is_awaited(p) == queue.is_outstanding(p) }
   claim every p: Int { result.has_finished(p) == queue.has_finished(p) }
   claim result.resume_position() == queue.resume_position()
+  claim every p: Int { not result.is_urgent(p) }
 
   Queue.restore(queue.checkpoint(), options)
 }
@@ -171,6 +214,7 @@ fn make_call(edit queue: Queue, call: Call) {
     :retry(position) => queue.retry(position)
     :discard(position) => queue.discard(position)
     :write_off(position) => queue.write_off(position)
+    :hurry(position) => queue.hurry(position)
   }
 }
 

@@ -44,4 +44,13 @@ pub fn Positions.remove(edit self, position: Int) {
 }
 
 // Removes the oldest position, and returns it.
-pub fn Positions.pop_oldest(edit self) -> Int? { @members.pop_first()?.key }
+pub fn Positions.pop_oldest(edit self) -> Int? {
+  claim if result is some(oldest) { (old self).has(oldest) }
+  claim every p: Int {
+    if (old self).has(p) { result is some(oldest) and oldest <= p }
+  }
+
+  claim every p: Int { @has(p) == ((old self).has(p) and result != p) }
+
+  @members.pop_first()?.key
+}

@@ -36,10 +36,12 @@ fn main() {
   queue.add(0, [:user(1), :shop("tea")], Payment { amount: 1.5 })
   queue.add(1, [:shop("tea")], Payment { amount: 2.5 })
   if queue.lend(now) is some(loan) { queue.give_back(loan.receipt) }
+  queue.hurry(1)
   queue.retry(0)
   if queue.lend(now) is some(loan) { queue.set_deadline(loan.receipt, now) }
   queue.reclaim(now)
   Console.print("frozen: {queue.is_frozen(:shop("tea"))}, size: {queue.size()}")
+  Console.print("urgent: {queue.is_urgent(0)}, {queue.is_urgent(1)}")
   var restored = Queue<Account, Payment>.restore_with_id(2, queue.checkpoint(), queue.options)
   restored.add(0, [:user(1)], Payment { amount: 1.5 })
   Console.print("set aside again: {restored.set_aside()}, awaited: {restored.awaited()}")
@@ -61,6 +63,7 @@ set aside: [], resume from: 3
 ann pays bo
 bo closes his account
 frozen: true, size: 2
+urgent: false, true
 set aside again: [0], awaited: [1]
 discarded: 1.5
 resume from: 2
