@@ -27,10 +27,12 @@ The queue is a plain value that never waits or reads the clock. To have tasks sh
 | Call | What it does |
 |-|-|
 | `add(position, keys, message)` | Adds a message. Its position is its offset in the source. Positions have to rise, and may have gaps. Returns `:queued`, or after a restore perhaps `:passed_over`. To ignore that through a `shared port`, write `_ = Work.add(…)`. |
-| `lend(now)` | Takes back overdue loans, and then lends the oldest message that's ready, if there is one. |
+| `lend(now)` | Takes back overdue loans, and then lends a message that's ready, if there is one: the oldest that's urgent, or else the oldest. |
 | `finish(receipt)` | Answers a loan with success. |
 | `give_back(receipt)` | Answers with failure. The message is ready again at once, or is set aside if that was its last attempt. |
 | `set_deadline(receipt, deadline)` | Gives a worker more time, or less. To retry after a pause, set the deadline to the pause's end and don't answer. |
+| `hurry(position)` | Makes a message urgent. Fails with `NotInQueue` if the position has finished, was never added or is still awaited. |
+| `is_urgent(position)` | Says whether a message has been hurried. It's false where there's no message. |
 | `next_deadline()` | Says when the next loan is due. A worker that got nothing from `lend` can sleep until then, but wake it after `add`, an answer, `set_deadline`, `retry` or `discard`. |
 | `reclaim(now)` | Takes back overdue loans, without lending. |
 | `set_aside()`, `is_frozen(key)` | Say which messages are set aside, and whether one of them has a key. |
@@ -44,8 +46,16 @@ The queue is a plain value that never waits or reads the clock. To have tasks sh
 | `is_open(receipt)` | Says whether a loan can still be answered. |
 | `id()` | Returns the queue's id, which each of its receipts has as `queue_id`. |
 
+## Hurrying a message
+After `queue.hurry(position)`, that message is *urgent*. Of the messages that are ready, `lend` takes the urgent ones first, oldest first, whatever order they were hurried in. A message stays urgent until it's finished or discarded, through failures, timeouts and retries, so hurrying it again does nothing.
+
+- **A steady stream of urgent messages can keep the others waiting** for as long as it lasts. They hold back the resume position meanwhile.
+- **An urgent message still waits for the earlier ones that share a key with it,** and those keep their turn. So to get a card's block through a backlog, hurry the card's earlier messages too, and any that they're waiting for. `status(position)` is `:waiting` while there's one left.
+- **Hurrying changes nothing else.** A message keeps its attempts. One that's on loan keeps its receipt and deadline, and one that's set aside stays there until you retry or discard it.
+- **A checkpoint doesn't record urgency.** After a restore, hurry a message again once you've added it.
+
 ## Carrying on after a restart
-A checkpoint has its end, which is how far the source has been read, and the position and attempts of each unfinished message. It has no messages, keys, options, receipts or times. `to_text` turns it into one line of printable ASCII, and `Checkpoint.from_text` refuses that line if it's been cut short or has a character changed. To look inside one, use its `end`, `positions()`, `attempts(position)` and `resume_position()`.
+A checkpoint has its end, which is how far the source has been read, and the position and attempts of each unfinished message. It has no messages, keys, options, receipts, times or urgency. `to_text` turns it into one line of printable ASCII, and `Checkpoint.from_text` refuses that line if it's been cut short or has a character changed. To look inside one, use its `end`, `positions()`, `attempts(position)` and `resume_position()`.
 
 ```stet
 import io
@@ -98,11 +108,13 @@ You can also save just `resume_position()`, pass it to `Queue.new` as `start`, a
 - **There's no limit on the backlog,** since messages behind a frozen key could fill any limit and stop all the rest. To bound memory, pause your reader when `size()` is large.
 - **Each loan copies its message,** and so does a call of `message`. Wrap a large one in `Frozen`.
 
-A message with a few Int keys takes about a microsecond from `add` to `finish`, with a backlog of half a million (test/scale.stet). Saving and restoring it takes about another.
+A message with a few Int keys takes about a microsecond from `add` to `finish`, with a backlog of half a million (test/scale.stet). Saving and restoring it takes about another, and hurrying it less than that.
 
 ## What's proved
-- Two messages that share a key are never on loan together, and a message can't be finished or discarded while an earlier one that shares a key is unfinished.
-- A message waits exactly when an earlier, unfinished one shares a key with it, and `lend` returns the oldest that's ready. So whatever is frozen, a group of messages that isn't linked to it always has one that's ready or on loan.
+- Two messages that share a key are never on loan together, and a message can't be finished or discarded while an earlier one that shares a key is unfinished. That holds whichever messages are urgent.
+- A message waits exactly when an earlier, unfinished one shares a key with it. So whatever is frozen, a group of messages that isn't linked to it always has one that's ready or on loan.
+- Of the messages that are ready, `lend` returns the oldest that's urgent, or if none is, the oldest.
+- A message is urgent from when it's hurried until it leaves the queue, and at no other time. `hurry` accepts just the positions that are in the queue, and changes no message's status, attempts, receipt or deadline.
 - The resume position is exactly as the table says. It never passes a message that's unfinished or awaited, and never moves back.
 - A message stays in the queue until it's finished or discarded, and `keys` returns its keys just as they were added. `size` starts at 0, and goes up or down by one only as a message is queued or leaves.
 - `lend` and `reclaim` take back exactly the loans that are overdue. No loan is overdue as it's made, unless `now` is `distant_future()`.
@@ -126,10 +138,10 @@ The claims are in keylanes.stet and proved.stet, and those that they rest on are
 ### What's only tested
 - Other types of key and message. One test compares the queue with a plain model, and test/release.sh releases a program that has types of its own.
 - That `Queue.new` and `Queue.restore` give each queue a different id. It's random, so two match by chance about once in 2^63.
-- That a checkpoint's text is printable, and reads back as the same checkpoint.
+- That a checkpoint's text is printable, reads back as the same checkpoint, and is the same after a message is hurried.
 - That no message is skipped or reordered when a consumer crashes and goes back to the text or the position that it saved, while its old workers still answer.
 - Tasks that share a queue, in a simulation of workers that race. test/sharing.sh checks that a `shared port` can have every method.
 - The default options, and the words of each failure.
-- That a message doesn't cost much more as the backlog grows, and that a checkpoint doesn't as more messages finish.
+- That a message doesn't cost much more as the backlog grows, however many are urgent, and that a checkpoint doesn't as more messages finish.
 
 That a timeout is positive, and that a message has at least one attempt, are checked at run time.
