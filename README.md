@@ -136,7 +136,7 @@ The claims are in keylanes.stet and proved.stet, and those that they rest on are
 - Today's calls of `panic` are ruled out one by one, and no claim would catch a new one.
 
 ### What's only tested
-- Other types of key and message. One test compares the queue with a plain model, and test/release.sh releases a program that has types of its own.
+- Other types of key and message. One test compares the queue with a plain model, and slow/release.sh releases a program that has types of its own. `stet test` doesn't run that, so run it from this folder after a change.
 - That `Queue.new` and `Queue.restore` give each queue a different id. It's random, so two match by chance about once in 2^63.
 - That a checkpoint's text is printable, reads back as the same checkpoint, and is the same after a message is hurried.
 - That no message is skipped or reordered when a consumer crashes and goes back to the text or the position that it saved, while its old workers still answer.
