@@ -93,9 +93,10 @@ fn main() {
 
 - **Work and attempts since the last checkpoint are forgotten.** An open loan counts as a used attempt, so a message that crashes your program runs out of attempts only if you save between its loan and its work. Each save costs time for every unfinished message, so with a large backlog, save less often.
 - **The source must give the same messages at the same positions.** The queue knows a message only by its position, and can't tell if it has changed.
+- **Read the source again from `resume_position()`.** Adding an earlier position fails with `:out_of_order`, so skip those if your source goes back further.
 - **Each unfinished message is *awaited* until you add it again.** Until then it isn't in `size()`, has no status and freezes nothing. Adding a position beyond it fails with `:beyond_awaited(oldest)`. If the source no longer has it, call `write_off`. Once you've read all that the source has, check `awaited()` too.
 - **An awaited message comes back with its attempts.** If they reach the new queue's limit, it's set aside at once, showing that limit. But if its keys put it behind an earlier unfinished message, it waits, with no attempts used.
-- **Any other position before the checkpoint's end is passed over,** and is never lent. You needn't offer those. If you do, they count as added, so positions still have to rise.
+- **Any other position between the checkpoint's resume position and its end is passed over,** and is never lent. You needn't offer those. If you do, they count as added, so positions still have to rise.
 
 You can also save just `resume_position()`, pass it to `Queue.new` as `start`, and read from there. That forgets all attempts, and repeats the messages past it that had finished.
 
@@ -112,17 +113,18 @@ A message with a few Int keys takes about a microsecond from `add` to `finish`, 
 
 ## What's proved
 - Two messages that share a key are never on loan together, and a message can't be finished or discarded while an earlier one that shares a key is unfinished. That holds whichever messages are urgent.
-- A message waits exactly when an earlier, unfinished one shares a key with it. So whatever is frozen, a group of messages that isn't linked to it always has one that's ready or on loan.
-- Of the messages that are ready, `lend` returns the oldest that's urgent, or if none is, the oldest.
+- A message waits exactly when an earlier, unfinished one shares a key with it. So a frozen key delays only the messages that are linked to it through shared keys.
+- Of the messages that are ready, `lend` returns the oldest urgent one. If none of them is urgent, it returns the oldest.
 - A message is urgent from when it's hurried until it leaves the queue, and at no other time. `hurry` accepts just the positions that are in the queue, and changes no message's status, attempts, receipt or deadline.
 - The resume position is exactly as the table says. It never passes a message that's unfinished or awaited, and never moves back.
 - A message stays in the queue until it's finished or discarded, and `keys` returns its keys just as they were added. `size` starts at 0, and goes up or down by one only as a message is queued or leaves.
 - `lend` and `reclaim` take back exactly the loans that are overdue. No loan is overdue as it's made, unless `now` is `distant_future()`.
-- A message is set aside exactly when its last attempt fails, or it comes back from a checkpoint with none left. It always has at least one attempt used. `set_aside()` lists just those messages, once each and oldest first, and `is_frozen` is true of just their keys.
-- A message has at most one open receipt, and an answer is accepted exactly when its receipt is open. One that has ended never opens again, and one from a queue with another id is never open.
+- A message is set aside exactly when its last attempt fails, or when it comes back from a checkpoint with no attempts left and doesn't have to wait. None is set aside untried.
+- `set_aside()` lists just the messages that are set aside, once each and oldest first, and `is_frozen` is true of just their keys.
+- A message has at most one open receipt, and an answer is accepted exactly when its receipt is open. A receipt is never open once its loan has ended, or in a queue with another id.
 - A checkpoint has just the messages that are unfinished or awaited, with their attempts, and its end never moves back. A restored queue awaits just those, and `add` queues, passes over or refuses each position as described above.
 - Through any calls and restarts, with any options, a message that had finished by the checkpoint is never lent again. One that hadn't stays unfinished or awaited until a call finishes it, discards it or writes it off. No message is queued past an awaited one, so a restart lets none overtake it.
-- If a checkpoint's text is accepted, then it's refused once it's cut short or has any one byte changed. That it reads back as the same checkpoint is only tested.
+- If you take a text that `Checkpoint.from_text` accepts, and cut it short or change any one byte, it's refused.
 - A call that's refused changes nothing, and its failure has the right cause or position.
 - Each call that edits the queue comes to an end. None of the package's lookups fails, and none of its calls of `panic` is reached.
 
@@ -130,7 +132,8 @@ The claims are in keylanes.stet and proved.stet, and those that they rest on are
 
 ### Where the proofs stop
 - They're for Text keys and messages, and rely on the claims of Stet's own collections.
-- They're about one call at a time. They say that a message is ready, and not that your workers will ever ask for it, or that they stop when a loan ends.
+- The rules on restarts are proved for restoring a `Checkpoint` just as it was taken. A real restart also needs its text to read back as the same checkpoint, and that's only tested.
+- They assume that calls are made one at a time. They don't say that your workers will ever ask for a message that's ready, or will stop when a loan ends.
 - They say nothing of two queues that have the same id, such as a queue and its copy.
 - They don't rule out a panic when memory runs out, or after 2^63 loans.
 - Today's calls of `panic` are ruled out one by one, and no claim would catch a new one.
