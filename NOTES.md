@@ -1,8 +1,5 @@
 # Notes
 
-## Open questions about the spec
-- **Should hurrying a message also hurry the earlier ones that it's waiting for?** Each of the ticket's cases gives every message a key of its own. Rules 1 and 2 don't let an urgent message pass an earlier one that shares a key, so it waits. Here the earlier ones keep their turn, since the ticket has the others lent "as today". So if a stolen card has a payment deep in the backlog, the caller has to hurry that too, or the block gains little.
-
 ## Rules that must always hold
 1. Two messages that share a key are never on loan together, even if one is urgent.
 2. Messages that share a key finish in the order that they arrived, through any number of restarts, and whichever are urgent. Only a write-off can come out of turn.
@@ -35,5 +32,6 @@
 - A restored queue's checkpoint keeps the attempts of the messages that are still awaited as they were saved, whatever the new limit.
 - Of the messages that are ready, the urgent ones are lent first, oldest first, and then the others.
 - Any message that's in the queue can be hurried, and any other position is refused. Hurrying changes nothing but the message's urgency.
+- Hurrying a message doesn't hurry those that it's waiting for.
 - An urgent message that's waiting or set aside holds back only the messages that it would hold back anyway.
 - A checkpoint doesn't record urgency, so no message is urgent as it's added, even after a restore.
