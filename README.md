@@ -6,6 +6,8 @@ Add it to your project with `stet add DIR local/keylanes`, where DIR is this fol
 ```stet
 import local/keylanes { Options, Queue }
 
+fn work(message: Str) { Console.print(message) }
+
 fn main() {
   // The keys and the messages are Texts here. Either can be a type of your own.
   var queue = Queue<Text, Text>.new(start: 0, options: Options { timeout: 30s, max_attempts: 5 })
@@ -14,7 +16,7 @@ fn main() {
   queue.add(2, ["cy"], "cy opens an account")    // This doesn't.
 
   while queue.lend(Clock.monotonic()) is some(loan) {
-    Console.print(loan.message)
+    work(loan.message)
     queue.finish(loan.receipt)  // If the work failed, call give_back instead.
   }
 
@@ -75,6 +77,8 @@ fn open_queue() -> Queue<Text, Text> {
 
 fn save(queue: Queue<Text, Text>) { io.save("checkpoint", queue.checkpoint().to_text()) }
 
+fn work(message: Str) { Console.print(message) }
+
 fn main() {
   var queue = open_queue()
   for position in queue.resume_position()..source.size {
@@ -83,7 +87,7 @@ fn main() {
 
   while queue.lend(Clock.monotonic()) is some(loan) {
     save(queue)  // If the work crashes the program, this attempt still counts.
-    Console.print(loan.message)
+    work(loan.message)
     queue.finish(loan.receipt)
   }
 
@@ -144,6 +148,7 @@ The claims are in keylanes.stet and proved.stet, and those that they rest on are
 - That a checkpoint's text is printable, reads back as the same checkpoint, and is the same after a message is hurried.
 - That no message is skipped or reordered when a consumer crashes and goes back to the text or the position that it saved, while its old workers still answer.
 - Tasks that share a queue, in a simulation of workers that race. test/sharing.sh checks that a `shared port` can have every method.
+- The examples above, which test/readme.sh takes from this file and runs.
 - The default options, and the words of each failure.
 - That a message doesn't cost much more as the backlog grows, however many are urgent, and that a checkpoint doesn't as more messages finish.
 
