@@ -13,6 +13,26 @@ example() {
     README.md | sed 's|^import local/keylanes|import keylanes|'
 }
 
+# Copies its input with OLD replaced by NEW, and fails unless just one line has OLD.
+swap() {
+  OLD=$1 NEW=$2 awk '
+    (at = index($0, ENVIRON["OLD"])) {
+      $0 = substr($0, 1, at - 1) ENVIRON["NEW"] substr($0, at + length(ENVIRON["OLD"]))
+      found++
+    }
+    { text = text $0 "\n" }
+    END { if (found != 1) exit 1; printf "%s", text }
+  ' || { echo "the example should have one line with: $1" >&2; exit 1; }
+}
+
+# first_example COUNT KEYS WORK prints the first example with other messages. Each message is its
+# position as a text. KEYS can use `position`, and WORK can use `message`.
+first_example() {
+  example 1 | sed -e '/queue\.add([12],/d' -e 's/queue\.add(0,.*/ADD/' \
+    | swap ADD "for position in 0..$1 { queue.add(position, $2, \"{position}\") }" \
+    | swap '{ Console.print(message) }' "{$3}"
+}
+
 # Builds the program that's on standard input, in a folder with this name.
 build() {
   mkdir -p "$scratch/$1"
@@ -43,3 +63,19 @@ set aside: [], resume from: 3" ''
 example 2 | build restart
 expect_run restart 0 "$both_messages" ''
 expect_run restart 0 '' ''
+
+# A large backlog gets through an outage. A file says when that ends, which is 2.5 seconds after the
+# first try.
+{
+  echo 'import io'
+  first_example 100_000 '["{position}"]' '
+  now = Clock.monotonic_micros()
+  if not io.exists("outage_end") { io.save("outage_end", "{now + 2_500_000}") }
+  if io.read("outage_end").to_int() is some(end) and now < end { fail NoAnswer {} }
+  Console.print(message)
+'
+} | build outage
+(cd "$scratch/outage" && ./main > out 2> err) || { tail -n 1 "$scratch/outage/err" >&2; exit 1; }
+tail -n 1 "$scratch/outage/out" | grep -Fx 'set aside: [], resume from: 100000'
+seq 0 99999 > "$scratch/outage/all"
+sed '$d' "$scratch/outage/out" | sort -n | cmp - "$scratch/outage/all"
