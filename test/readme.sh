@@ -51,6 +51,14 @@ expect_run() {
   exit 1
 }
 
+# Runs the tests in test/readme/NAME.tests.in on the program that's on standard input.
+run_tests() {
+  { echo 'import /test/readme/stage { Stage }'; swap 'fn main()' 'fn example()'; } \
+    > "$scratch/$1.stet"
+  cp "test/readme/$1.tests.in" "$scratch/$1.tests"
+  stet test "$scratch/$1.tests" --thorough
+}
+
 both_messages='ann pays bo
 bo closes his account'
 
@@ -79,3 +87,7 @@ expect_run restart 0 '' ''
 tail -n 1 "$scratch/outage/out" | grep -Fx 'set aside: [], resume from: 100000'
 seq 0 99999 > "$scratch/outage/all"
 sed '$d' "$scratch/outage/out" | sort -n | cmp - "$scratch/outage/all"
+
+first_example 'Stage.size()' 'Stage.keys(position)' '
+  if not stage.is_done(message) { fail NoAnswer {} }
+' | run_tests first
