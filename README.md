@@ -4,6 +4,7 @@ A work queue that lends unrelated messages in parallel, and keeps those that sha
 Add it to your project with `stet add DIR local/keylanes`, where DIR is this folder. `Queue.new` and `Queue.restore` draw a random id, so put the line `may use Random.bytes` under the package's entry in package.stet. To do without that grant, call `Queue.with_id` or `Queue.restore_with_id`, and give each queue a different id yourself.
 
 ```stet
+import tasks
 import local/keylanes { Options, Queue }
 
 fn work(message: Str) { Console.print(message) }
@@ -15,14 +16,30 @@ fn main() {
   queue.add(1, ["bo"], "bo closes his account")  // This waits for the first.
   queue.add(2, ["cy"], "cy opens an account")    // This doesn't.
 
-  while queue.lend(Clock.monotonic()) is some(loan) {
-    work(loan.message)
-    queue.finish(loan.receipt)  // If the work failed, call give_back instead.
+  loop {
+    loan = queue.lend(Clock.monotonic()) else {
+      // Nothing is ready. If a message is pausing, wait for it.
+      deadline = queue.next_deadline() else break
+      if tasks.sleep(deadline - Clock.monotonic()) is not :woke { break }  // The task was canceled.
+      continue
+    }
+
+    work(loan.message) catch e {
+      Log.line("attempt {loan.attempt} at message {loan.position} failed: {e}")
+
+      // It comes back in a second. After give_back, it would come back at once.
+      queue.set_deadline(loan.receipt, Clock.monotonic() + 1s)
+      continue
+    }
+
+    queue.finish(loan.receipt)
   }
 
   Console.print("set aside: {queue.set_aside()}, resume from: {queue.resume_position()}")
 }
 ```
+
+When a message's work fails, this tries it again a second later, and does unrelated messages meanwhile. Five attempts have four pauses between them, so **it survives an outage that's shorter than 4 seconds.** A longer one can set aside every message that's ready. To survive that, raise `max_attempts` or lengthen the pause, perhaps by `loan.attempt`.
 
 The queue is a plain value that never waits or reads the clock. To have tasks share it, put it behind a `shared port`. [demo/main.stet](demo/main.stet) does that for three workers, with a timeout and a frozen key. In `shared_state`, each change copies the whole queue, so it slows down as the backlog grows.
 
@@ -105,6 +122,7 @@ fn main() {
 You can also save just `resume_position()`, pass it to `Queue.new` as `start`, and read from there. That forgets all attempts, and repeats the messages past it that had finished.
 
 ## What your program has to handle
+- **`give_back` can use up all of a message's attempts in microseconds,** since the message is ready again at once. If you give back every loan while a database is down, a backlog of 100,000 is set aside within half a second. For a failure that may pass, pause with `set_deadline`, as the first example does.
 - **Work can be repeated.** A message may be lent again after its work was done. After a restart, so may one that finished since the checkpoint.
 - **A timeout doesn't stop a worker.** Once a loan is taken back, answering it fails with `LoanEnded`, but its worker may still be running. So end the work by `loan.deadline`, or move the deadline.
 - **A receipt is only for its own queue.** Any other refuses it with `LoanEnded`, unless the two have the same id. Those that do can mistake each other's receipts for their own, and finish a message whose worker never answered. So never give `with_id` or `restore_with_id` the same id twice, even for a queue that replaces another.

@@ -353,7 +353,8 @@ pub fn Queue.finish(edit self, receipt: Receipt) fails LoanEnded {
 }
 
 // Answers a loan with failure. The message is ready again, or is set aside if that was its last
-// attempt. Either way it keeps its place on all its keys.
+// attempt. Either way it keeps its place on all its keys. There's no pause, so in an outage this
+// uses up every attempt at once. To try again later, call `set_deadline` and don't answer.
 pub fn Queue.give_back(edit self, receipt: Receipt) fails LoanEnded {
   claim succeeds == (old self).is_open(receipt)
   claim if fails LoanEnded { position } { position == receipt.position }
