@@ -33,6 +33,13 @@ first_example() {
     | swap '{ Console.print(message) }' "{$3}"
 }
 
+# Does the same for the restart example.
+restart_example() {
+  example 2 | sed '/^const source/d' | swap 'source.size' "$1" \
+    | swap '["bo"], source[position]' "$2, \"{position}\"" \
+    | swap '{ Console.print(message) }' "{$3}"
+}
+
 # Builds the program that's on standard input, in a folder with this name.
 build() {
   mkdir -p "$scratch/$1"
@@ -91,3 +98,22 @@ sed '$d' "$scratch/outage/out" | sort -n | cmp - "$scratch/outage/all"
 first_example 'Stage.size()' 'Stage.keys(position)' '
   if not stage.is_done(message) { fail NoAnswer {} }
 ' | run_tests first
+
+# Three crashes set a message aside. Later runs say so, and get past the 2,000 that are behind it.
+restart_example 2002 '[if position == 2001 { "cy" } else { "bo" }]' '
+  Console.print(message)
+  if message == "0" { panic("a crash") }
+' | build crashing
+for _ in 1 2 3; do
+  if (cd "$scratch/crashing" && ./main > out 2> err); then exit 1; fi
+  grep -q 'a crash' "$scratch/crashing/err"
+  echo 0 | cmp - "$scratch/crashing/out"
+done
+expect_run crashing 1 2001 'set aside: 0'
+expect_run crashing 1 '' 'set aside: 0'
+
+# A message that the source has lost is reported, and is done once the source has it again.
+printf '%s' 'keylanes1 3 0:1 1:0 2:0#1417001296' > "$scratch/restart/checkpoint"
+expect_run restart 1 "$both_messages" 'awaited: 2'
+example 2 | swap 'his account"]' 'his account", "cy opens an account"]' | build restart
+expect_run restart 0 'cy opens an account' ''
