@@ -96,7 +96,7 @@ fn save(queue: Queue<Text, Text>) { io.save("checkpoint", queue.checkpoint().to_
 
 fn work(message: Str) { Console.print(message) }
 
-fn main() {
+fn main() -> u8 {
   var queue = open_queue()
   for position in queue.resume_position()..source.size {
     queue.add(position, ["bo"], source[position])
@@ -109,6 +109,7 @@ fn main() {
   }
 
   save(queue)
+  0
 }
 ```
 

@@ -29,7 +29,7 @@ data Payment { amount: F64 }
 
 fn main() {
   example()
-  restarting.example()
+  if restarting.example() != 0 { panic("the restart example is stuck") }
 
   now = Clock.monotonic()
   var queue = Queue<Account, Payment>.with_id(1, options: Options { max_attempts: 1 })

@@ -117,3 +117,7 @@ printf '%s' 'keylanes1 3 0:1 1:0 2:0#1417001296' > "$scratch/restart/checkpoint"
 expect_run restart 1 "$both_messages" 'awaited: 2'
 example 2 | swap 'his account"]' 'his account", "cy opens an account"]' | build restart
 expect_run restart 0 'cy opens an account' ''
+
+restart_example 'Stage.size()' 'Stage.keys(position)' '
+  if not stage.is_done(message) { panic("a crash") }
+' | run_tests restart
