@@ -13,6 +13,7 @@
 10. A message that's been hurried stays urgent until it leaves the queue, through failures, timeouts and retries.
 11. A queue in which nothing is hurried lends the oldest message that's ready, and is no slower for being able to hurry.
 12. In both of README.md's examples, a message that keeps failing holds up only those linked to it through shared keys, however many those are.
+13. README.md's restart example exits with 0 only when every message has finished, and none is awaited. It never discards, retries or writes off by itself.
 
 ## Other rules
 - A freeze ends when the caller retries or discards the message that was set aside. A discarded message counts as finished.

@@ -109,9 +109,15 @@ fn main() -> u8 {
   }
 
   save(queue)
-  0
+
+  // Each position has its own line, since a log would cut a long list short.
+  for position in queue.set_aside() { Log.line("set aside: {position}") }
+  for position in queue.awaited() { Log.line("awaited: {position}") }
+  if queue.size() == 0 and queue.awaited().is_empty() { 0 } else { 1 }
 }
 ```
+
+This does all the work that it can, and saves. It exits with 0 only if every message has finished and none is awaited. Otherwise it names, on standard error, each position that's set aside or awaited, and exits with 1. Whether to `retry`, `discard` or `write_off` those is left to you.
 
 - **Work and attempts since the last checkpoint are forgotten.** An open loan counts as a used attempt, so a message that crashes your program runs out of attempts only if you save between its loan and its work. Each save costs time for every unfinished message, so with a large backlog, save less often.
 - **The source must give the same messages at the same positions.** The queue knows a message only by its position, and can't tell if it has changed.
