@@ -117,3 +117,14 @@ test "every stuck position is named, however many there are" {
   logged = positions(2000).map(p => if p < 1000 { "set aside: {p}" } else { "awaited: {p}" })
   expect run(List.filled(1000, Message { keys: [] })) == Run { code: 1, logged }
 }
+
+fn saved_texts() -> List<List<u8>> { Disk.write_at.calls.map(call => call.args.data) }
+
+test "4,000 healthy messages are each done once, and under 1 MB is saved" {
+  set_time_limit(120s)
+  key_count = each(1, 4000)
+  source = positions(4000).map(position => Message { keys: ["{position % key_count}"] })
+  expect run(source) == Run { lent: positions(4000), code: 0 }
+  expect saved_texts().size >= 4000
+  expect saved_texts().sum(text => text.size) < 1_000_000
+}
