@@ -77,16 +77,17 @@ fn Model.run(edit self, size: Int, end: Int) -> Run {
 type Lost = Int where 0 <= it <= 3
 type Drawn = List<(List<Label>, Crashes)> where it.size <= 8
 
+fn messages_of(drawn: Drawn) -> List<Message> {
+  drawn.map(((keys, crashes)) => Message { keys: keys.map(key => "{key.name}"), crashes })
+}
+
 // The source has lost some messages from its end in each of the first runs, and then it's whole.
 test "each run does all that it can, and succeeds only if nothing is left" (
   drawn: Drawn,
   was_read_ahead: Bool,
   losses: List<Lost>,
 ) {
-  var model = Model {
-    messages: drawn.map(((keys, crashes)) => Message { keys: keys.map(k => "{k.name}"), crashes }),
-  }
-
+  var model = Model { messages: messages_of(drawn) }
   var earlier = Queue<Text, Text>.new()
   if was_read_ahead {
     for position in 0..drawn.size { earlier.add(position, [], "") }
@@ -127,4 +128,17 @@ test "4,000 healthy messages are each done once, and under 1 MB is saved" {
   expect run(source) == Run { lent: positions(4000), code: 0 }
   expect saved_texts().size >= 4000
   expect saved_texts().sum(text => text.size) < 1_000_000
+}
+
+// A save costs time and text for each message that it lists.
+test "a save lists at most one message that isn't stuck" (drawn: Drawn) {
+  var model = Model { messages: messages_of(drawn) }
+  for _ in 0..=model.messages.sum(message => message.crashes) {
+    ran = run(model.messages)
+    expect ran == model.run(drawn.size, 0)
+  }
+
+  for text in saved_texts() {
+    expect Checkpoint.from_text(text).positions().count(position => model.done.has(position)) <= 1
+  }
 }
