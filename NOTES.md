@@ -1,5 +1,8 @@
 # Notes
 
+## Open questions about the spec
+- **Does the restart example have to be quick on a checkpoint that lists a large backlog?** Such a checkpoint is left by a key that was frozen, or by a consumer that read far ahead. Counting every crash takes a save before each message, and rule 8 has each save list all that are awaited. So here that backlog takes time in the square of its size, even if it's healthy, and README.md warns of it. Avoiding that would take a second file, or a new kind of checkpoint.
+
 ## Rules that must always hold
 1. Two messages that share a key are never on loan together, even if one is urgent.
 2. Messages that share a key finish in the order that they arrived, through any number of restarts, and whichever are urgent. Only a write-off can come out of turn.

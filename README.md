@@ -100,12 +100,13 @@ fn main() -> u8 {
   var queue = open_queue()
   for position in queue.resume_position()..source.size {
     queue.add(position, ["bo"], source[position])
-  }
 
-  while queue.lend(Clock.monotonic()) is some(loan) {
-    save(queue)  // If the work crashes the program, this attempt still counts.
-    work(loan.message)
-    queue.finish(loan.receipt)
+    // Do what's ready before reading on, since each save lists every unfinished message.
+    while queue.lend(Clock.monotonic()) is some(loan) {
+      save(queue)  // If the work crashes the program, this attempt still counts.
+      work(loan.message)
+      queue.finish(loan.receipt)
+    }
   }
 
   save(queue)
@@ -119,7 +120,8 @@ fn main() -> u8 {
 
 This does all the work that it can, and saves. It exits with 0 only if every message has finished and none is awaited. Otherwise it names, on standard error, each position that's set aside or awaited, and exits with 1. Whether to `retry`, `discard` or `write_off` those is left to you.
 
-- **Work and attempts since the last checkpoint are forgotten.** An open loan counts as a used attempt, so a message that crashes your program runs out of attempts only if you save between its loan and its work. Each save costs time for every unfinished message, so with a large backlog, save less often.
+- **Work and attempts since the last checkpoint are forgotten.** An open loan counts as a used attempt, so a message that crashes your program runs out of attempts only if you save between its loan and its work.
+- **Each save costs time and text for every message that's unfinished or awaited.** So the example reads on only when nothing is ready, and with healthy messages its cost grows in step with the source. It's slower while many messages are stuck behind a frozen key, since every save lists them all. It's also slower while it works through a checkpoint that lists many, as when that key has thawed.
 - **The source must give the same messages at the same positions.** The queue knows a message only by its position, and can't tell if it has changed.
 - **Read the source again from `resume_position()`.** Adding an earlier position fails with `:out_of_order`, so skip those if your source goes back further.
 - **Each unfinished message is *awaited* until you add it again.** Until then it isn't in `size()`, has no status and freezes nothing. Adding a position beyond it fails with `:beyond_awaited(oldest)`. If the source no longer has it, call `write_off`. Once you've read all that the source has, check `awaited()` too.
