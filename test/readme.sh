@@ -58,10 +58,16 @@ expect_run() {
   exit 1
 }
 
-# Runs the tests in test/readme/NAME.tests.in on the program that's on standard input.
+# Makes an example into a function that tests can call, with a Stage of their own.
+staged() {
+  echo 'import /test/readme/stage { Stage }'
+  swap 'fn main()' 'fn example()'
+}
+
+# Runs the tests in test/readme/NAME.tests.in on the code that's on standard input. They need that
+# code, so their files have a name that `stet test` passes over.
 run_tests() {
-  { echo 'import /test/readme/stage { Stage }'; swap 'fn main()' 'fn example()'; } \
-    > "$scratch/$1.stet"
+  cat > "$scratch/$1.stet"
   cp "test/readme/$1.tests.in" "$scratch/$1.tests"
   stet test "$scratch/$1.tests" --thorough
 }
@@ -97,7 +103,7 @@ sed '$d' "$scratch/outage/out" | sort -n | cmp - "$scratch/outage/all"
 
 first_example 'Stage.size()' 'Stage.keys(position)' '
   if not stage.is_done(message) { fail NoAnswer {} }
-' | run_tests first
+' | staged | run_tests first
 
 # Three crashes set a message aside. Later runs say so, and get past the 2,000 that are behind it.
 restart_example 2002 '[if position == 2001 { "cy" } else { "bo" }]' '
@@ -120,4 +126,6 @@ expect_run restart 0 'cy opens an account' ''
 
 restart_example 'Stage.size()' 'Stage.keys(position)' '
   if not stage.is_done(message) { panic("a crash") }
-' | run_tests restart
+' | staged | run_tests restart
+
+example 3 | run_tests guard
