@@ -30,3 +30,53 @@ test "messages that are lent again after a restart don't take a balance back" {
   expect lent == [0, 1, 2, 0, 1, 2]
   expect balances == [10, 20, 30, 30, 30, 30]
 }
+
+type AccountId = Int where 0 <= it < 3
+
+// A u8 picks one of the open loans, so unrelated messages are done in any order.
+type Step = work(u8) | save | crash
+
+test "each account gets each of its changes once, in order, through any crashes" (
+  source: List<List<AccountId>>,
+  steps: List<Step>,
+) {
+  var queue = Balances.new(), accounts = List.filled(3, Account {})
+  var saved = queue.checkpoint(), loans = List<keylanes.Loan<Int>>()
+  var histories = List.filled(3, List<Int>())
+
+  // The first crash stands for the start, and the last steps finish whatever is left.
+  var all_steps: List<Step> = [:crash]
+  all_steps.extend(steps + List.filled(source.size, Step.work(0)))
+  for step in all_steps {
+    match step {
+      :save => saved = queue.checkpoint()
+      :crash => {
+        queue = Balances.restore(saved)
+        loans.clear()
+        for position in queue.resume_position()..source.size {
+          queue.add(position, source[position].map(id => Int(id)), 1 + position)
+        }
+
+        // A message that was on loan at five crashes has used up its attempts.
+        for position in queue.set_aside() { queue.retry(position) }
+      }
+      :work(pick) => {
+        while queue.lend(now) is some(loan) { loans.push(loan) }
+        if loans.is_empty() { continue }
+        loan = loans.remove(Int(pick) % loans.size)
+        for id in source[loan.position] {
+          before = accounts[id].balance
+          accounts[id].set_balance(loan.position, loan.message)
+          if accounts[id].balance != before { histories[id].push(accounts[id].balance) }
+        }
+
+        queue.finish(loan.receipt)
+      }
+    }
+  }
+
+  for id, history in histories {
+    positions = List.filled_by(source.size, position => position)
+    expect history == positions.filter(p => source[p].any(key => key == id)).map(p => 1 + p)
+  }
+}
