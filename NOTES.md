@@ -5,7 +5,7 @@
 
 ## Rules that must always hold
 1. Two messages that share a key are never on loan together, even if one is urgent.
-2. Messages that share a key finish in the order that they arrived, through any number of restarts, and whichever are urgent. Only a write-off can come out of turn.
+2. Messages that share a key finish in the order that they arrived, through any number of restarts, and whichever are urgent. Only a write-off can come out of turn. A restart keeps that order only from what was saved: messages that finished since are done again, as in 0, 1, 2, 0, 1, 2.
 3. A message waits only for earlier, unfinished messages that share a key with it. So a frozen key delays only the messages that are linked to it through shared keys.
 4. The resume position never passes a message that's unfinished or awaited, through any number of restarts. One that's set aside is unfinished, so it holds the position back.
 5. No message is lost. One that isn't answered comes back after the timeout, and one that keeps failing is set aside, with its keys frozen.

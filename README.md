@@ -130,9 +130,26 @@ This does all the work that it can, and saves. It exits with 0 only if every mes
 
 You can also save just `resume_position()`, pass it to `Queue.new` as `start`, and read from there. That forgets all attempts, and repeats the messages past it that had finished.
 
+### A restart can take a key back to an old state
+Order is kept from the point that you saved, since the queue can't know what finished after it. If messages 0, 1 and 2 share a key, and all finish between your last save and a crash, their work is done as 0, 1, 2, 0, 1, 2. So it isn't enough for work to be safe to repeat. If they set a balance to 10, 20 and 30, it goes back from 30 to 10.
+
+To guard against that, store with each key's state the position of the last message that changed it. If `loan.position` isn't after that, leave that key alone, and still finish the loan.
+
+```stet
+data Account { balance: Int = 0, last_position: Int? = none }
+
+fn Account.set_balance(edit self, position: Int, balance: Int) {
+  if @last_position is some(last) and position <= last { return }
+  @balance = balance
+  @last_position = position
+}
+```
+
+In a database, make the test and both writes one transaction, so that a crash can't part them. Keep a position for each key, and test each of a message's keys by itself. One position for all keys would skip work, since unrelated messages finish in any order.
+
 ## What your program has to handle
 - **`give_back` can use up all of a message's attempts in microseconds,** since the message is ready again at once. If you give back every loan while a database is down, a backlog of 100,000 is set aside within half a second. For a failure that may pass, pause with `set_deadline`, as the first example does.
-- **Work can be repeated.** A message may be lent again after its work was done. After a restart, so may one that finished since the checkpoint.
+- **Work can be repeated.** A message may be lent again after its work was done. After a restart, so may one that finished since the checkpoint, even if later ones on its key had finished too. That [can take the key back to an old state](#a-restart-can-take-a-key-back-to-an-old-state).
 - **A timeout doesn't stop a worker.** Once a loan is taken back, answering it fails with `LoanEnded`, but its worker may still be running. So end the work by `loan.deadline`, or move the deadline.
 - **A receipt is only for its own queue.** Any other refuses it with `LoanEnded`, unless the two have the same id. Those that do can mistake each other's receipts for their own, and finish a message whose worker never answered. So never give `with_id` or `restore_with_id` the same id twice, even for a queue that replaces another.
 - **A copy of a queue has its id,** so lend from only one of the two. `List.filled(n, Queue.new())` makes copies, and a constant or a field's default gives every queue the same id too. For a queue for each partition, write `List.filled_by(n, _ => Queue.new())`.
@@ -154,7 +171,7 @@ A message with a few Int keys takes about a microsecond from `add` to `finish`, 
 - `set_aside()` lists just the messages that are set aside, once each and oldest first, and `is_frozen` is true of just their keys.
 - A message has at most one open receipt, and an answer is accepted exactly when its receipt is open. A receipt is never open once its loan has ended, or in a queue with another id.
 - A checkpoint has just the messages that are unfinished or awaited, with their attempts, and its end never moves back. A restored queue awaits just those, and `add` queues, passes over or refuses each position as described above.
-- Through any calls and restarts, with any options, a message that had finished by the checkpoint is never lent again. One that hadn't stays unfinished or awaited until a call finishes it, discards it or writes it off. No message is queued past an awaited one, so a restart lets none overtake it.
+- Through any calls and restarts, with any options, a message that had finished by the checkpoint is never lent again. One that hadn't stays unfinished or awaited until a call finishes it, discards it or writes it off. No message is queued past an awaited one, so a restart lets none overtake it. But one that finished after the checkpoint counts as unfinished again, so its work can be redone after that of later ones on its key.
 - If you take a text that `Checkpoint.from_text` accepts, and cut it short or change any one byte, it's refused.
 - A call that's refused changes nothing, and its failure has the right cause or position.
 - Each call that edits the queue comes to an end. None of the package's lookups fails, and none of its calls of `panic` is reached.
@@ -173,7 +190,7 @@ The claims are in keylanes.stet and proved.stet, and those that they rest on are
 - Other types of key and message. One test compares the queue with a plain model, and slow/release.sh releases a program that has types of its own. `stet test` doesn't run that, so run it from this folder after a change.
 - That `Queue.new` and `Queue.restore` give each queue a different id. It's random, so two match by chance about once in 2^63.
 - That a checkpoint's text is printable, reads back as the same checkpoint, and is the same after a message is hurried.
-- That no message is skipped or reordered when a consumer crashes and goes back to the text or the position that it saved, while its old workers still answer.
+- That no message is skipped or reordered when a consumer crashes and goes back to the text or the position that it saved, while its old workers still answer. That order is counted from what was saved, so whatever finished since is done again, from the oldest on.
 - Tasks that share a queue, in a simulation of workers that race. test/sharing.sh checks that a `shared port` can have every method.
 - The examples above, which test/readme.sh takes from this file and runs.
 - The default options, and the words of each failure.

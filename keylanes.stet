@@ -207,7 +207,8 @@ pub fn Queue.with_id(id: Int, start: Int = 0, options: Options = Options {}) -> 
 }
 
 // Returns a queue that carries on from a checkpoint, with a random id. Read the source again from
-// its resume position. Each message that was unfinished is awaited until you add it.
+// its resume position. Each message that was unfinished is awaited until you add it. That includes
+// any that finished after the checkpoint, so a key's older changes can be redone after its newer.
 pub fn Queue.restore(checkpoint: Checkpoint, options: Options = Options {}) -> Queue<K, T>
     uses Random.bytes {
   claim result.is_restored_from(checkpoint) and result.options == options

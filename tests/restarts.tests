@@ -1,6 +1,7 @@
 // A consumer that crashes, and reads its source again from the position or the checkpoint that it
 // last saved. Its workers outlive each crash, and answer whichever queue is there, with whatever
 // receipt they hold. The checks use only what the workers saw, and no model of the queue.
+// Order is counted from what was saved, so a message that finished since then is done again.
 
 import keylanes { Checkpoint, Loan, Options, Queue }
 import random
