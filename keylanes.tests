@@ -294,3 +294,24 @@ test "each refusal says what was wrong" {
   expect complaint_of(() => queue.write_off(8)) == "there's no message awaited at 8"
   expect complaint_of(() => queue.hurry(7)) == "there's no message in the queue at 7"
 }
+
+test "a receipt with another id is said to be from another queue" {
+  var first = TextQueue.with_id(1), second = TextQueue.with_id(2)
+  first.add(7, [], "")
+  second.add(7, [], "")
+  receipt = first.next_loan().receipt
+  own = second.next_loan().receipt
+  var restored = TextQueue.restore_with_id(3, first.checkpoint())
+
+  foreign = "this receipt for the message at 7 is from another queue"
+  edit other = if each(false, true) { restored } else { second }
+  expect complaint_of(() => other.finish(receipt)) == foreign
+  expect complaint_of(() => other.give_back(receipt)) == foreign
+  expect complaint_of(() => other.set_deadline(receipt, at(1s))) == foreign
+  expect other.finish(receipt) fails LoanEnded { position: 7, .. }
+  expect first.is_open(receipt) and second.is_open(own)
+
+  first.finish(receipt)
+  expect complaint_of(() => first.finish(receipt))
+    == "this loan of the message at 7 has already ended"
+}
