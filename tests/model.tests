@@ -44,6 +44,7 @@ type Model {
   max_attempts: Int = first_limit,
   awaited: List<Saved> = [],
   saved_end: Int = 0,
+  first_loan: Int = 0,  // Any before this one were made before the last restart.
 }
 
 fn Model.outstanding(self) -> List<Saved> {
@@ -176,6 +177,7 @@ fn Pair.restart(edit self, max_attempts: Limit) {
     max_attempts,
     awaited: @model.outstanding(),
     saved_end: @model.end(),
+    first_loan: @receipts.size,
   }
 }
 
@@ -222,10 +224,22 @@ fn Pair.open_loan(edit self, pick: u8) -> (Int, Int)? {
   if @model.find_loan(number) is some(at) { return (number, at) }
 
   receipt = @receipts[number]
-  expect @queue.finish(receipt) fails keylanes.LoanEnded { .. }
-  expect @queue.give_back(receipt) fails keylanes.LoanEnded { .. }
-  expect @queue.set_deadline(receipt, @now) fails keylanes.LoanEnded { .. }
+  expect @queue.finish(receipt) fails refusal and @is_right(refusal, number)
+  expect @queue.give_back(receipt) fails refusal and @is_right(refusal, number)
+  expect @queue.set_deadline(receipt, @now) fails refusal and @is_right(refusal, number)
   none
+}
+
+// Only the queue that made a loan can say that it has ended.
+fn Pair.is_right(self, refusal: keylanes.LoanEnded, number: Int) -> Bool {
+  position = @receipts[number].position
+  words = if number < @model.first_loan {
+    "this receipt for the message at {position} is from another queue"
+  } else {
+    "this loan of the message at {position} has already ended"
+  }
+
+  refusal.position == position and "{refusal}" == words
 }
 
 // Returns a message's index. If it isn't set aside, retrying and discarding have to be refused.
