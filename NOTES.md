@@ -1,6 +1,7 @@
 # Notes
 
 ## Open questions about the spec
+- **May a caller's pattern for `LoanEnded` need a `..`?** Another queue's receipt has to get the same failure in other words, which takes a second field, `is_foreign`. A catch by the type, or by a pattern that ends in `..`, catches both kinds. But Stet has any other pattern name every field, so `LoanEnded { position }` doesn't compile, and `==` tells the two kinds apart. A second type of failure would slip past callers' catches instead.
 - **Does the restart example have to be quick on a checkpoint that lists a large backlog?** Such a checkpoint is left by a key that was frozen, or by a consumer that read far ahead. Counting every crash takes a save before each message, and rule 8 has each save list all that are awaited. So here that backlog takes time in the square of its size, even if it's healthy, and README.md warns of it. Avoiding that would take a second file, or a new kind of checkpoint.
 
 ## Rules that must always hold

@@ -151,7 +151,7 @@ In a database, make the test and both writes one transaction, so that a crash ca
 - **`give_back` can use up all of a message's attempts in microseconds,** since the message is ready again at once. If you give back every loan while a database is down, a backlog of 100,000 is set aside within half a second. For a failure that may pass, pause with `set_deadline`, as the first example does.
 - **Work can be repeated.** A message may be lent again after its work was done. After a restart, so may one that finished since the checkpoint, even if later ones on its key had finished too. That [can take the key back to an old state](#a-restart-can-take-a-key-back-to-an-old-state).
 - **A timeout doesn't stop a worker.** Once a loan is taken back, answering it fails with `LoanEnded`, but its worker may still be running. So end the work by `loan.deadline`, or move the deadline.
-- **A receipt is only for its own queue.** Any other refuses it with `LoanEnded`, unless the two have the same id. Those that do can mistake each other's receipts for their own, and finish a message whose worker never answered. So never give `with_id` or `restore_with_id` the same id twice, even for a queue that replaces another.
+- **A receipt is only for its own queue.** One that has another id refuses it with a `LoanEnded` whose `is_foreign` is true, and whose words say that it's from another queue. `catch LoanEnded { position, .. }` catches both kinds. Queues that have the same id can mistake each other's receipts for their own, and finish a message whose worker never answered. So never give `with_id` or `restore_with_id` the same id twice, even for a queue that replaces another.
 - **A copy of a queue has its id,** so lend from only one of the two. `List.filled(n, Queue.new())` makes copies, and a constant or a field's default gives every queue the same id too. For a queue for each partition, write `List.filled_by(n, _ => Queue.new())`.
 - **A message that's set aside stays until you retry or discard it.** It holds back the resume position too, so watch `set_aside()`.
 - **There's no limit on the backlog,** since messages behind a frozen key could fill any limit and stop all the rest. To bound memory, pause your reader when `size()` is large.
@@ -173,7 +173,7 @@ A message with a few Int keys takes about a microsecond from `add` to `finish`, 
 - A checkpoint has just the messages that are unfinished or awaited, with their attempts, and its end never moves back. A restored queue awaits just those, and `add` queues, passes over or refuses each position as described above.
 - Through any calls and restarts, with any options, a message that had finished by the checkpoint is never lent again. One that hadn't stays unfinished or awaited until a call finishes it, discards it or writes it off. No message is queued past an awaited one, so a restart lets none overtake it. But one that finished after the checkpoint counts as unfinished again, so its work can be redone after that of later ones on its key.
 - If you take a text that `Checkpoint.from_text` accepts, and cut it short or change any one byte, it's refused.
-- A call that's refused changes nothing, and its failure has the right cause or position.
+- A call that's refused changes nothing, and its failure has the right cause or position. A `LoanEnded` is foreign exactly when the receipt has another id.
 - Each call that edits the queue comes to an end. None of the package's lookups fails, and none of its calls of `panic` is reached.
 
 The claims are in keylanes.stet and proved.stet, and those that they rest on are in src/.

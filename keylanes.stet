@@ -57,11 +57,18 @@ BadPosition is Shown {
   }
 }
 
-// The receipt isn't for any of this queue's open loans. It may also be another queue's.
-pub data LoanEnded { position: Int }
+// The receipt isn't for any of this queue's open loans. It's foreign if it has another queue's id,
+// and then its loan may still be open there.
+pub data LoanEnded { position: Int, is_foreign: Bool = false }
 
 LoanEnded is Shown {
-  fn text(self) -> Text { "this loan of the message at {@position} has already ended" }
+  fn text(self) -> Text {
+    if @is_foreign {
+      "this receipt for the message at {@position} is from another queue"
+    } else {
+      "this loan of the message at {@position} has already ended"
+    }
+  }
 }
 
 pub data NotSetAside { position: Int }
@@ -341,7 +348,8 @@ pub fn Queue.lend(edit self, now: MonotonicTime) -> Loan<T>? {
 // Answers a loan with success. The message is forgotten, and those behind it can go on.
 pub fn Queue.finish(edit self, receipt: Receipt) fails LoanEnded {
   claim succeeds == (old self).is_open(receipt)
-  claim if fails LoanEnded { position } { position == receipt.position }
+  claim if fails LoanEnded { position, .. } { position == receipt.position }
+  claim if fails LoanEnded { is_foreign, .. } { is_foreign == (receipt.queue_id != @id()) }
   claim if fails { identical(self, old self) } else { not @has(receipt.position) }
   claim if succeeds { @size() == (old self).size() - 1 }
 
@@ -349,7 +357,7 @@ pub fn Queue.finish(edit self, receipt: Receipt) fails LoanEnded {
   claim if succeeds { not (old self).is_behind_another(receipt.position) }
   claim every p: Int { p == receipt.position or @is_same_or_cleared(old self, p) }
 
-  if not @is_open(receipt) { fail LoanEnded { position: receipt.position } }
+  if not @is_open(receipt) { fail @refusal(receipt) }
   _ = @remove(receipt.position)
 }
 
@@ -358,7 +366,8 @@ pub fn Queue.finish(edit self, receipt: Receipt) fails LoanEnded {
 // uses up every attempt at once. To try again later, call `set_deadline` and don't answer.
 pub fn Queue.give_back(edit self, receipt: Receipt) fails LoanEnded {
   claim succeeds == (old self).is_open(receipt)
-  claim if fails LoanEnded { position } { position == receipt.position }
+  claim if fails LoanEnded { position, .. } { position == receipt.position }
+  claim if fails LoanEnded { is_foreign, .. } { is_foreign == (receipt.queue_id != @id()) }
   claim if fails {
     identical(self, old self)
   } else {
@@ -369,21 +378,22 @@ pub fn Queue.give_back(edit self, receipt: Receipt) fails LoanEnded {
   claim @has_same_messages(old self)
   claim every p: Int { p == receipt.position or @has_same_standing(old self, p) }
 
-  if not @is_open(receipt) { fail LoanEnded { position: receipt.position } }
+  if not @is_open(receipt) { fail @refusal(receipt) }
   @take_back(receipt.position)
 }
 
 // Moves a loan's deadline, either way. A worker that needs more time calls this before it's due.
 pub fn Queue.set_deadline(edit self, receipt: Receipt, deadline: MonotonicTime) fails LoanEnded {
   claim succeeds == (old self).is_open(receipt)
-  claim if fails LoanEnded { position } { position == receipt.position }
+  claim if fails LoanEnded { position, .. } { position == receipt.position }
+  claim if fails LoanEnded { is_foreign, .. } { is_foreign == (receipt.queue_id != @id()) }
   claim if fails { identical(self, old self) } else { @deadline(receipt.position) == deadline }
   claim @is_open(receipt) == succeeds
   claim @has_same_messages(old self)
   claim @attempts(receipt.position) == (old self).attempts(receipt.position)
   claim every p: Int { p == receipt.position or @has_same_standing(old self, p) }
 
-  if not @is_open(receipt) { fail LoanEnded { position: receipt.position } }
+  if not @is_open(receipt) { fail @refusal(receipt) }
   @loans.set_deadline(receipt.position, deadline)
 }
 
@@ -481,6 +491,11 @@ pub fn Queue.write_off(edit self, position: Int) fails NotAwaited {
 // So this panics explicitly, and each caller proves that it won't.
 fn Queue.entry(self, position: Int) -> edit Entry<T> {
   @entries.get(position) else panic("an unfinished message has an entry")
+}
+
+// Says why a receipt that isn't open is refused.
+fn Queue.refusal(self, receipt: Receipt) -> LoanEnded {
+  LoanEnded { position: receipt.position, is_foreign: receipt.queue_id != @id() }
 }
 
 // Ends a loan that has failed.

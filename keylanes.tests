@@ -44,7 +44,7 @@ test "a loan can be answered only once" {
   var queue = queue_of(["a", "a"])
   loan = queue.next_loan()
   queue.finish(loan.receipt)
-  expect queue.finish(loan.receipt) fails LoanEnded { position: 0 }
+  expect queue.finish(loan.receipt) fails LoanEnded { position: 0, is_foreign: false }
   expect queue.size() == 1 and queue.status(0) is none and queue.status(1) == :ready
 }
 
@@ -88,9 +88,9 @@ test "a worker whose loan was taken back can't answer for the next one" {
   var queue = queue_of(["a", "a"])
   late = queue.next_loan().receipt
   current = queue.next_loan(30s).receipt
-  expect queue.finish(late) fails LoanEnded { position: 0 }
-  expect queue.give_back(late) fails LoanEnded { position: 0 }
-  expect queue.set_deadline(late, at(1h)) fails LoanEnded { position: 0 }
+  expect queue.finish(late) fails LoanEnded { position: 0, is_foreign: false }
+  expect queue.give_back(late) fails LoanEnded { position: 0, is_foreign: false }
+  expect queue.set_deadline(late, at(1h)) fails LoanEnded { position: 0, is_foreign: false }
   expect queue.is_open(current) and queue.deadline(0) == at(60s) and queue.status(1) == :waiting
 }
 
@@ -131,16 +131,16 @@ test "a rebuilt queue refuses the receipts of the one that it replaced" {
   var before = queue_of(["a"]), after = queue_of(["a"])
   stale = before.next_loan().receipt
   _ = after.next_loan(1ms)
-  expect after.finish(stale) fails LoanEnded { position: 0 }
+  expect after.finish(stale) fails LoanEnded { position: 0, is_foreign: true }
 }
 
 test "a queue refuses another's receipt, even for the same position at the same time" {
   var first = queue_of(["a"]), second = queue_of(["a"])
   foreign = first.next_loan().receipt
   own = second.next_loan().receipt
-  expect second.finish(foreign) fails LoanEnded { position: 0 }
-  expect second.give_back(foreign) fails LoanEnded { position: 0 }
-  expect second.set_deadline(foreign, at(1h)) fails LoanEnded { position: 0 }
+  expect second.finish(foreign) fails LoanEnded { position: 0, is_foreign: true }
+  expect second.give_back(foreign) fails LoanEnded { position: 0, is_foreign: true }
+  expect second.set_deadline(foreign, at(1h)) fails LoanEnded { position: 0, is_foreign: true }
   expect second.resume_position() == 0 and second.deadline(0) == at(30s)
   expect second.is_open(own) and not second.is_open(foreign) and first.is_open(foreign)
 }
@@ -152,7 +152,7 @@ test "queues that are given different ids refuse each other's receipts" {
   foreign = first.next_loan().receipt
   own = second.next_loan().receipt
   expect foreign.queue_id == 1 and own.queue_id == 2 and second.id() == 2
-  expect second.finish(foreign) fails LoanEnded { position: 4 }
+  expect second.finish(foreign) fails LoanEnded { position: 4, is_foreign: true }
   expect second.finish(own) succeeds
 }
 
@@ -162,7 +162,7 @@ test "a copy of a queue takes the receipts from before it was made, but not from
   var duplicate = copy original
   later = original.next_loan(1ms)
   _ = duplicate.next_loan(2ms)
-  expect duplicate.finish(later.receipt) fails LoanEnded { position: 1 }
+  expect duplicate.finish(later.receipt) fails LoanEnded { position: 1, is_foreign: false }
   expect duplicate.finish(shared_loan.receipt) succeeds
 }
 
@@ -203,7 +203,7 @@ test "timeouts and failures both use up attempts" {
   expect queue.lend(at(60s)) is none
   expect queue.set_aside() == [0] and queue.is_frozen("a") and queue.is_frozen("b")
   expect queue.message(0) == "ab" and queue.keys(0) is some(["a", "b"])
-  expect queue.finish(last.receipt) fails LoanEnded { position: 0 }
+  expect queue.finish(last.receipt) fails LoanEnded { position: 0, is_foreign: false }
 }
 
 test "a frozen key delays only the messages that are linked to it" {

@@ -98,7 +98,7 @@ test "a restored queue awaits what was unfinished, and passes over the rest" {
   expect queue.status(2) == :waiting
   lend_one(edit queue, 4, attempt: 2)
   expect queue.lend(now) is none
-  expect queue.finish(stale.receipt) fails keylanes.LoanEnded { position: 4 }
+  expect queue.finish(stale.receipt) fails keylanes.LoanEnded { position: 4, is_foreign: true }
 }
 
 test "a checkpoint of a restored queue keeps what's still awaited" {
