@@ -97,6 +97,7 @@ expect_run restart 0 '' ''
 '
 } | build outage
 (cd "$scratch/outage" && ./main > out 2> err) || { tail -n 1 "$scratch/outage/err" >&2; exit 1; }
+grep -q '^attempt 1 at message 0 failed' "$scratch/outage/err"
 tail -n 1 "$scratch/outage/out" | grep -Fx 'set aside: [], resume from: 100000'
 seq 0 99999 > "$scratch/outage/all"
 sed '$d' "$scratch/outage/out" | sort -n | cmp - "$scratch/outage/all"
