@@ -7,6 +7,7 @@ Add it to your project with `stet add DIR local/keylanes`, where DIR is this fol
 import tasks
 import local/keylanes { Options, Queue }
 
+// Put your own work here. Until it can fail, `stet check` warns that the `catch` below never runs.
 fn work(message: Str) { Console.print(message) }
 
 fn main() {
