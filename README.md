@@ -121,7 +121,7 @@ fn main() -> u8 {
 
 This does all the work that it can, and saves. It exits with 0 only if every message has finished and none is awaited. Otherwise it names, on standard error, each position that's set aside or awaited, and exits with 1. Whether to `retry`, `discard` or `write_off` those is left to you.
 
-- **Work and attempts since the last checkpoint are forgotten.** An open loan counts as a used attempt, so a message that crashes your program runs out of attempts only if you save between its loan and its work.
+- **Work and attempts since the last checkpoint are forgotten.** An open loan counts as a used attempt, so a message that crashes your program runs out of attempts only if you save between its loan and its work. A healthy message that was on loan at that save loses an attempt too.
 - **Each save costs time and text for every message that's unfinished or awaited.** So the example reads on only when nothing is ready, and with healthy messages its cost grows in step with the source. It's slower while many messages are stuck behind a frozen key, since every save lists them all. It's also slower while it works through a checkpoint that lists many, as when that key has thawed.
 - **The source must give the same messages at the same positions.** The queue knows a message only by its position, and can't tell if it has changed.
 - **Read the source again from `resume_position()`.** Adding an earlier position fails with `:out_of_order`, so skip those if your source goes back further.
@@ -152,9 +152,9 @@ In a database, make the test and both writes one transaction, so that a crash ca
 - **`give_back` can use up all of a message's attempts in microseconds,** since the message is ready again at once. If you give back every loan while a database is down, a backlog of 100,000 is set aside within half a second. For a failure that may pass, pause with `set_deadline`, as the first example does.
 - **Work can be repeated.** A message may be lent again after its work was done. After a restart, so may one that finished since the checkpoint, even if later ones on its key had finished too. That [can take the key back to an old state](#a-restart-can-take-a-key-back-to-an-old-state).
 - **A timeout doesn't stop a worker.** Once a loan is taken back, answering it fails with `LoanEnded`, but its worker may still be running. So end the work by `loan.deadline`, or move the deadline.
-- **A receipt is only for its own queue.** One that has another id refuses it with a `LoanEnded` whose `is_foreign` is true, and whose words say that it's from another queue. `catch LoanEnded { position, .. }` catches both kinds. Queues that have the same id can mistake each other's receipts for their own, and finish a message whose worker never answered. So never give `with_id` or `restore_with_id` the same id twice, even for a queue that replaces another.
+- **A receipt is only for its own queue.** One that has another id refuses it with a `LoanEnded` whose `is_foreign` is true, and whose words say that it's from another queue. `catch LoanEnded { position, .. }` catches both kinds. A pattern needs that `..` unless it names both fields, and `==` tells the two kinds apart. Queues that have the same id can mistake each other's receipts for their own, and finish a message whose worker never answered. So never give `with_id` or `restore_with_id` the same id twice, even for a queue that replaces another.
 - **A copy of a queue has its id,** so lend from only one of the two. `List.filled(n, Queue.new())` makes copies, and a constant or a field's default gives every queue the same id too. For a queue for each partition, write `List.filled_by(n, _ => Queue.new())`.
-- **A message that's set aside stays until you retry or discard it.** It holds back the resume position too, so watch `set_aside()`.
+- **A message that's set aside stays until you retry or discard it.** It holds back the resume position too, so watch `set_aside()`. The messages that wait for it hold back later ones on their other keys, so the delay can spread far beyond the frozen keys.
 - **There's no limit on the backlog,** since messages behind a frozen key could fill any limit and stop all the rest. To bound memory, pause your reader when `size()` is large.
 - **Each loan copies its message,** and so does a call of `message`. Wrap a large one in `Frozen`.
 
