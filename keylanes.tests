@@ -1,48 +1,29 @@
-type TextQueue = Queue<Text, Text>
-
-fn at(time: Duration) -> MonotonicTime { MonotonicTime.distant_past() + time }
-
-// Adds a message for each word, from position 0 on. A word's letters are its keys.
-fn queue_of(words: [Str], options: Options = Options {}) -> TextQueue {
-  var queue = TextQueue.new(0, options)
-  for position, word in words { queue.add(position, word.char_list().map(c => "{c}"), word) }
-  queue
-}
-
-fn Queue.next_loan(edit self, time: Duration = 0s) -> Loan<T> {
-  @lend(at(time)) else panic("no message is ready")
-}
-
-fn Queue.lend_all(edit self, time: Duration = 0s) -> List<Int> {
-  var lent = List<Int>()
-  while @lend(at(time)) is some(loan) { lent.push(loan.position) }
-  lent
-}
+import ./tests/helpers { TextQueue, at, lend_all, next_loan, queue_of }
 
 test "unrelated messages are lent together, oldest first" {
   var queue = queue_of(["a", "b", "", "a", "c", ""])
-  expect queue.lend_all() == [0, 1, 2, 4, 5]
+  expect lend_all(edit queue) == [0, 1, 2, 4, 5]
   expect queue.status(0) == :on_loan and queue.status(3) == :waiting
 }
 
 test "a message waits for every earlier one that shares any of its keys" {
   var queue = queue_of(["a", "b", "ab", "b"])
-  a = queue.next_loan()
-  b = queue.next_loan()
+  a = next_loan(edit queue)
+  b = next_loan(edit queue)
   queue.finish(b.receipt)
   expect queue.lend(at(0s)) is none
 
   queue.finish(a.receipt)
-  both = queue.next_loan()
-  expect both.message == "ab" and queue.lend(at(0s)) is none
+  both = next_loan(edit queue)
+  expect both.message == "message 2" and queue.lend(at(0s)) is none
 
   queue.finish(both.receipt)
-  expect queue.lend_all() == [3]
+  expect lend_all(edit queue) == [3]
 }
 
 test "a loan can be answered only once" {
   var queue = queue_of(["a", "a"])
-  loan = queue.next_loan()
+  loan = next_loan(edit queue)
   queue.finish(loan.receipt)
   expect queue.finish(loan.receipt) fails LoanEnded { position: 0, is_foreign: false }
   expect queue.size() == 1 and queue.status(0) is none and queue.status(1) == :ready
@@ -53,14 +34,14 @@ test "the resume position stays at the oldest unfinished message" {
   expect queue.resume_position() == 10
 
   for position in [12, 15, 20] { queue.add(position, [], "") }
-  first = queue.next_loan()
-  queue.finish(queue.next_loan().receipt)
+  first = next_loan(edit queue)
+  queue.finish(next_loan(edit queue).receipt)
   expect queue.resume_position() == 12
 
   queue.finish(first.receipt)
   expect queue.resume_position() == 20
 
-  queue.finish(queue.next_loan().receipt)
+  queue.finish(next_loan(edit queue).receipt)
   expect queue.resume_position() == 21
 }
 
@@ -76,18 +57,18 @@ test "a position has to rise, and to leave room for one after it" {
 
 test "an unanswered message comes back at its deadline, ahead of the ones behind it" {
   var queue = queue_of(["a", "a"])
-  first = queue.next_loan(5s)
+  first = next_loan(edit queue, 5s)
   expect first.attempt == 1 and first.deadline == at(35s) and queue.next_deadline() == at(35s)
   expect queue.lend(at(35s - 1us)) is none
 
-  second = queue.next_loan(35s)
+  second = next_loan(edit queue, 35s)
   expect second.position == 0 and second.attempt == 2 and queue.lend(at(35s)) is none
 }
 
 test "a worker whose loan was taken back can't answer for the next one" {
   var queue = queue_of(["a", "a"])
-  late = queue.next_loan().receipt
-  current = queue.next_loan(30s).receipt
+  late = next_loan(edit queue).receipt
+  current = next_loan(edit queue, 30s).receipt
   expect queue.finish(late) fails LoanEnded { position: 0, is_foreign: false }
   expect queue.give_back(late) fails LoanEnded { position: 0, is_foreign: false }
   expect queue.set_deadline(late, at(1h)) fails LoanEnded { position: 0, is_foreign: false }
@@ -96,18 +77,18 @@ test "a worker whose loan was taken back can't answer for the next one" {
 
 test "a message that's given back is lent again at once, under a new receipt" {
   var queue = queue_of(["a", "a"])
-  first = queue.next_loan()
+  first = next_loan(edit queue)
   queue.give_back(first.receipt)
   expect queue.next_deadline() is none
-  expect queue.lend_all() == [0] and not queue.is_open(first.receipt)
+  expect lend_all(edit queue) == [0] and not queue.is_open(first.receipt)
 }
 
 test "a deadline can be moved either way" {
   var queue = queue_of(["a", "b"])
-  queue.set_deadline(queue.next_loan().receipt, at(1h))
-  queue.set_deadline(queue.next_loan().receipt, at(1s))
+  queue.set_deadline(next_loan(edit queue).receipt, at(1h))
+  queue.set_deadline(next_loan(edit queue).receipt, at(1s))
   expect queue.next_deadline() == at(1s)
-  expect queue.lend_all(1s) == [1]
+  expect lend_all(edit queue, 1s) == [1]
 
   queue.reclaim(at(59m))
   expect queue.status(0) == :on_loan and queue.status(1) == :ready
@@ -115,29 +96,29 @@ test "a deadline can be moved either way" {
 
 test "loans with the same deadline all come back" {
   var queue = queue_of(["a", "b", "c"])
-  expect queue.lend_all() == [0, 1, 2]
-  expect queue.lend_all(30s) == [0, 1, 2]
+  expect lend_all(edit queue) == [0, 1, 2]
+  expect lend_all(edit queue, 30s) == [0, 1, 2]
 }
 
 test "the longest timeout doesn't wrap around" {
   var queue = TextQueue.new(options: Options { timeout: Duration.from_ms(Int.max_value()) })
   queue.add(0, [], "")
-  loan = queue.next_loan()
+  loan = next_loan(edit queue)
   queue.reclaim(at(24h * 36525))
   expect queue.is_open(loan.receipt)
 }
 
 test "a rebuilt queue refuses the receipts of the one that it replaced" {
   var before = queue_of(["a"]), after = queue_of(["a"])
-  stale = before.next_loan().receipt
-  _ = after.next_loan(1ms)
+  stale = next_loan(edit before).receipt
+  _ = next_loan(edit after, 1ms)
   expect after.finish(stale) fails LoanEnded { position: 0, is_foreign: true }
 }
 
 test "a queue refuses another's receipt, even for the same position at the same time" {
   var first = queue_of(["a"]), second = queue_of(["a"])
-  foreign = first.next_loan().receipt
-  own = second.next_loan().receipt
+  foreign = next_loan(edit first).receipt
+  own = next_loan(edit second).receipt
   expect second.finish(foreign) fails LoanEnded { position: 0, is_foreign: true }
   expect second.give_back(foreign) fails LoanEnded { position: 0, is_foreign: true }
   expect second.set_deadline(foreign, at(1h)) fails LoanEnded { position: 0, is_foreign: true }
@@ -149,8 +130,8 @@ test "queues that are given different ids refuse each other's receipts" {
   var first = TextQueue.with_id(1, start: 4), second = TextQueue.with_id(2, start: 4)
   first.add(4, ["a"], "")
   second.add(4, ["a"], "")
-  foreign = first.next_loan().receipt
-  own = second.next_loan().receipt
+  foreign = next_loan(edit first).receipt
+  own = next_loan(edit second).receipt
   expect foreign.queue_id == 1 and own.queue_id == 2 and second.id() == 2
   expect second.finish(foreign) fails LoanEnded { position: 4, is_foreign: true }
   expect second.finish(own) succeeds
@@ -158,10 +139,10 @@ test "queues that are given different ids refuse each other's receipts" {
 
 test "a copy of a queue takes the receipts from before it was made, but not from a later time" {
   var original = queue_of(["a", "b"])
-  shared_loan = original.next_loan()
+  shared_loan = next_loan(edit original)
   var duplicate = copy original
-  later = original.next_loan(1ms)
-  _ = duplicate.next_loan(2ms)
+  later = next_loan(edit original, 1ms)
+  _ = next_loan(edit duplicate, 2ms)
   expect duplicate.finish(later.receipt) fails LoanEnded { position: 1, is_foreign: false }
   expect duplicate.finish(shared_loan.receipt) succeeds
 }
@@ -172,7 +153,7 @@ test "by default, a message has five attempts of 30 seconds each, and the source
 
   queue.add(0, ["a"], "")
   for attempt in 1..=5 {
-    loan = queue.next_loan((attempt - 1) * 30s)
+    loan = next_loan(edit queue, (attempt - 1) * 30s)
     expect loan.attempt == attempt and loan.deadline == at(attempt * 30s)
   }
 
@@ -186,7 +167,7 @@ test "a timeout has to be positive, and a message has to have an attempt" {
 
 test "the least options still give a worker one loan that it can answer" {
   var queue = queue_of(["a"], Options { timeout: 1us, max_attempts: 1 })
-  loan = queue.next_loan()
+  loan = next_loan(edit queue)
   expect queue.lend(at(0s)) is none
   expect queue.finish(loan.receipt) succeeds
 }
@@ -195,20 +176,20 @@ const one_attempt = Options { max_attempts: 1 }
 
 test "timeouts and failures both use up attempts" {
   var queue = queue_of(["ab"], Options { max_attempts: 3 })
-  queue.give_back(queue.next_loan().receipt)
-  _ = queue.next_loan()
-  last = queue.next_loan(30s)
+  queue.give_back(next_loan(edit queue).receipt)
+  _ = next_loan(edit queue)
+  last = next_loan(edit queue, 30s)
   expect last.attempt == 3 and queue.set_aside() == [] and not queue.is_frozen("a")
 
   expect queue.lend(at(60s)) is none
   expect queue.set_aside() == [0] and queue.is_frozen("a") and queue.is_frozen("b")
-  expect queue.message(0) == "ab" and queue.keys(0) is some(["a", "b"])
+  expect queue.message(0) == "message 0" and queue.keys(0) is some(["a", "b"])
   expect queue.finish(last.receipt) fails LoanEnded { position: 0, is_foreign: false }
 }
 
 test "a frozen key delays only the messages that are linked to it" {
   var queue = queue_of(["a", "b", "ab", "bc", "c", "d", "d"], one_attempt)
-  queue.give_back(queue.next_loan().receipt)
+  queue.give_back(next_loan(edit queue).receipt)
 
   var finished = List<Int>()
   while queue.lend(at(0s)) is some(loan) {
@@ -223,7 +204,7 @@ test "a frozen key delays only the messages that are linked to it" {
 
 test "messages that are set aside are listed oldest first, whichever failed first" {
   var queue = queue_of(["a", "b", "c"], one_attempt)
-  receipts = List.filled_by(3, _ => queue.next_loan().receipt)
+  receipts = List.filled_by(3, _ => next_loan(edit queue).receipt)
   for position in [2, 0, 1] { queue.give_back(receipts[position]) }
   expect queue.set_aside() == [0, 1, 2] and queue.size() == 3
 }
@@ -233,31 +214,31 @@ test "a message's keys are kept as they were added, until it finishes" {
   expect queue.keys(0) is some(["b", "a", "b"]) and queue.keys(1) is some([])
   expect queue.keys(2) is none
 
-  queue.finish(queue.next_loan().receipt)
+  queue.finish(next_loan(edit queue).receipt)
   expect queue.keys(0) is none
 }
 
 test "a message that's retried goes first, with all its attempts" {
   var queue = queue_of(["a", "a"], one_attempt)
-  first = queue.next_loan()
+  first = next_loan(edit queue)
   queue.give_back(first.receipt)
   queue.retry(0)
   expect not queue.is_frozen("a")
 
-  second = queue.next_loan()
+  second = next_loan(edit queue)
   expect second.position == 0 and second.attempt == 1 and not queue.is_open(first.receipt)
 }
 
 test "discarding a message thaws its keys, and moves the resume position" {
   var queue = queue_of(["ab", "a", "b"], one_attempt)
-  queue.give_back(queue.next_loan().receipt)
-  expect queue.discard(0) == "ab"
-  expect queue.resume_position() == 1 and queue.lend_all() == [1, 2]
+  queue.give_back(next_loan(edit queue).receipt)
+  expect queue.discard(0) == "message 0"
+  expect queue.resume_position() == 1 and lend_all(edit queue) == [1, 2]
 }
 
 test "only a message that's set aside can be retried or discarded" {
   var queue = queue_of(["a", "a", "b"])
-  _ = queue.next_loan()
+  _ = next_loan(edit queue)
   position = each(0..=3)
   expect queue.retry(position) fails NotSetAside { .. }
   expect queue.discard(position) fails NotSetAside { .. }
@@ -273,7 +254,7 @@ fn complaint_of<E: Shown>(call: fn() fails E) -> Text {
 test "each refusal says what was wrong" {
   var queue = TextQueue.new(start: 7)
   queue.add(7, [], "")
-  receipt = queue.next_loan().receipt
+  receipt = next_loan(edit queue).receipt
   queue.finish(receipt)
 
   expect complaint_of(() => queue.add(7, [], ""))
@@ -299,8 +280,8 @@ test "a receipt with another id is said to be from another queue" {
   var first = TextQueue.with_id(1), second = TextQueue.with_id(2)
   first.add(7, [], "")
   second.add(7, [], "")
-  receipt = first.next_loan().receipt
-  own = second.next_loan().receipt
+  receipt = next_loan(edit first).receipt
+  own = next_loan(edit second).receipt
   var restored = TextQueue.restore_with_id(3, first.checkpoint())
 
   foreign = "this receipt for the message at 7 is from another queue"

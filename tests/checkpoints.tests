@@ -1,21 +1,21 @@
 // Takes checkpoints, saves them as text, and carries on from them.
 
-import keylanes { Added, Checkpoint, Loan, Options, Queue }
+import keylanes { Added, Checkpoint, Loan, Options }
+import ./helpers { TextQueue, add, at, expect_loan, next_loan }
 
-type Work = Queue<Text, Int>
-
-const now = MonotonicTime.distant_past()
 const two_attempts = Options { max_attempts: 2 }
 
 // The key of the message at each position.
 const source: List<Text> = ["a", "b", "a", "c", "b", "d"]
 
-fn next_loan(edit queue: Work) -> Loan<Int> { queue.lend(now) else panic("no message is ready") }
+fn add_from_source(edit queue: TextQueue, position: Int) -> ignorable Added {
+  add(edit queue, position, source[position])
+}
 
 // Message 0 is set aside, 2 waits for it, 1 and 3 have finished, and 4 is on its first loan.
-fn busy_queue() -> (Work, Loan<Int>) {
-  var queue = Work.new(0, two_attempts)
-  for position in 0..=4 { queue.add(position, [source[position]], position) }
+fn busy_queue() -> (TextQueue, Loan<Text>) {
+  var queue = TextQueue.new(0, two_attempts)
+  for position in 0..=4 { add_from_source(edit queue, position) }
   for _ in 0..2 { queue.give_back(next_loan(edit queue).receipt) }
   for _ in 0..2 { queue.finish(next_loan(edit queue).receipt) }
   loan = next_loan(edit queue)
@@ -35,7 +35,7 @@ test "a checkpoint has its end, and the attempts of each unfinished message" {
 }
 
 test "the checkpoint of an empty queue ends where the queue starts" {
-  checkpoint = Work.new(start: -7).checkpoint()
+  checkpoint = TextQueue.new(start: -7).checkpoint()
   expect checkpoint.end == -7 and checkpoint.resume_position() == -7
   expect checkpoint.positions() == []
 }
@@ -58,156 +58,147 @@ test "text that's empty or cut short is refused" {
 }
 
 test "text with any one character changed is refused" {
-  for at, original in busy_text.bytes {
+  for index, original in busy_text.bytes {
     var changed = copy busy_text.bytes
     for byte in 0..256 {
-      changed[at] = u8(byte)
+      changed[index] = u8(byte)
       if byte != original { expect Checkpoint.from_text(changed) fails :damaged }
     }
 
-    expect Checkpoint.from_text("{busy_text[..at]}é{busy_text[at + 1..]}") fails :damaged
+    expect Checkpoint.from_text("{busy_text[..index]}é{busy_text[index + 1..]}") fails :damaged
   }
 }
 
-fn restart(queue: Work, options: Options = two_attempts) -> Work {
-  Work.restore(Checkpoint.from_text(queue.checkpoint().to_text()), options)
-}
-
-fn add(edit queue: Work, position: Int) -> ignorable Added {
-  queue.add(position, [source[position]], position)
-}
-
-fn lend_one(edit queue: Work, position: Int, attempt: Int) -> ignorable Loan<Int> {
-  loan = next_loan(edit queue)
-  expect loan.position == position and loan.message == position and loan.attempt == attempt
-  loan
+fn restart(queue: TextQueue, options: Options = two_attempts) -> TextQueue {
+  TextQueue.restore(Checkpoint.from_text(queue.checkpoint().to_text()), options)
 }
 
 test "a restored queue awaits what was unfinished, and passes over the rest" {
   (before, stale) = busy_queue()
   var queue = restart(before)
   expect queue.resume_position() == 0 and queue.size() == 0 and not queue.is_frozen("a")
-  expect queue.lend(now) is none and queue.awaited() == [0, 2, 4]
+  expect queue.lend(at(0s)) is none and queue.awaited() == [0, 2, 4]
   expect queue.status(0) is none and queue.attempts(0) is none and queue.set_aside() == []
 
   for position in 0..=4 {
-    expect add(edit queue, position) == if position is 1 | 3 { :passed_over } else { :queued }
+    expect add_from_source(edit queue, position)
+      == if position is 1 | 3 { :passed_over } else { :queued }
   }
 
   expect queue.size() == 3 and queue.set_aside() == [0] and queue.is_frozen("a")
   expect queue.status(2) == :waiting
-  lend_one(edit queue, 4, attempt: 2)
-  expect queue.lend(now) is none
+  expect_loan(edit queue, 4, attempt: 2)
+  expect queue.lend(at(0s)) is none
   expect queue.finish(stale.receipt) fails keylanes.LoanEnded { position: 4, is_foreign: true }
 }
 
 test "a checkpoint of a restored queue keeps what's still awaited" {
   var queue = restart(busy_queue().0)
-  add(edit queue, 0)
+  add_from_source(edit queue, 0)
   queue.discard(0)
   expect queue.resume_position() == 2
-  expect add(edit queue, 1) == :passed_over
-  expect add(edit queue, 1) fails :out_of_order
+  expect add_from_source(edit queue, 1) == :passed_over
+  expect add_from_source(edit queue, 1) fails :out_of_order
 
   queue = restart(queue)
   expect queue.resume_position() == 2 and queue.awaited() == [2, 4]
-  expect add(edit queue, 1) fails :out_of_order
-  for position in [2, 4] { add(edit queue, position) }
-  loans = [lend_one(edit queue, 2, attempt: 1), lend_one(edit queue, 4, attempt: 2)]
+  expect add_from_source(edit queue, 1) fails :out_of_order
+  for position in [2, 4] { add_from_source(edit queue, position) }
+  loans = [expect_loan(edit queue, 2, attempt: 1), expect_loan(edit queue, 4, attempt: 2)]
   for loan in loans { queue.finish(loan.receipt) }
   expect queue.resume_position() == 5
 }
 
 test "a position beyond an awaited one is refused, after the other refusals" {
   var queue = restart(busy_queue().0)
-  expect add(edit queue, each(1..=5)) fails :beyond_awaited(0)
-  expect queue.add(-1, [], 0) fails :out_of_order
-  expect queue.add(Int.max_value(), [], 0) fails :too_large
+  expect add_from_source(edit queue, each(1..=5)) fails :beyond_awaited(0)
+  expect add(edit queue, -1, "") fails :out_of_order
+  expect add(edit queue, Int.max_value(), "") fails :too_large
   expect queue.next_position == 0 and queue.checkpoint().to_text() == busy_text
 }
 
 test "a higher limit gives a message that was set aside more attempts" {
   var queue = restart(busy_queue().0, Options { max_attempts: 3 })
-  for position in 0..=4 { add(edit queue, position) }
-  lend_one(edit queue, 0, attempt: 3)
+  for position in 0..=4 { add_from_source(edit queue, position) }
+  expect_loan(edit queue, 0, attempt: 3)
 }
 
 test "a lower limit sets messages aside at once, showing that limit" {
   var queue = restart(busy_queue().0, Options { max_attempts: 1 })
   expect queue.checkpoint().to_text() == busy_text
 
-  for position in 0..=4 { add(edit queue, position) }
+  for position in 0..=4 { add_from_source(edit queue, position) }
   expect queue.set_aside() == [0, 4] and queue.attempts(0) == 1 and queue.attempts(4) == 1
 }
 
 test "a message whose new keys put it behind another waits, with no attempts used" {
   var queue = restart(busy_queue().0, Options { max_attempts: each(1, 2) })
-  for position in 0..=3 { add(edit queue, position) }
-  queue.add(4, ["a"], 4)
+  for position in 0..=3 { add_from_source(edit queue, position) }
+  add(edit queue, 4, "a")
   expect queue.set_aside() == [0] and queue.status(4) == :waiting and queue.attempts(4) == 0
 }
 
 test "a message that crashes the consumer runs out of attempts" {
   options = Options { max_attempts: 3 }
-  var queue = Work.new(0, options)
-  add(edit queue, 0)
+  var queue = TextQueue.new(0, options)
+  add_from_source(edit queue, 0)
   for attempt in 1..=3 {
-    lend_one(edit queue, 0, attempt)
+    expect_loan(edit queue, 0, attempt)
     queue = restart(queue, options)
-    add(edit queue, 0)
+    add_from_source(edit queue, 0)
   }
 
   expect queue.set_aside() == [0]
   queue.retry(0)
   queue = restart(queue, options)
-  add(edit queue, 0)
-  lend_one(edit queue, 0, attempt: 1)
+  add_from_source(edit queue, 0)
+  expect_loan(edit queue, 0, attempt: 1)
 }
 
 test "a restored empty queue starts where the first did" {
-  var queue = restart(Work.new(start: -7))
+  var queue = restart(TextQueue.new(start: -7))
   expect queue.resume_position() == -7 and queue.awaited() == []
-  expect queue.add(-8, [], 0) fails :out_of_order
-  expect queue.add(-7, [], 0) == :queued
+  expect add(edit queue, -8, "") fails :out_of_order
+  expect add(edit queue, -7, "") == :queued
 }
 
 test "a restored queue can be given its id" {
   options = Options { timeout: 1s }
-  queue = Work.restore_with_id(9, Checkpoint.from_text(busy_text), options)
+  queue = TextQueue.restore_with_id(9, Checkpoint.from_text(busy_text), options)
   expect queue.id() == 9 and queue.options == options and queue.awaited() == [0, 2, 4]
 }
 
 test "a million messages that have finished aren't saved, or done again" {
   set_time_limit(120s)
-  var queue = Work.new(0, two_attempts)
-  add(edit queue, 0)
+  var queue = TextQueue.new(0, two_attempts)
+  add_from_source(edit queue, 0)
   for _ in 0..2 { queue.give_back(next_loan(edit queue).receipt) }
   for position in 1..=1_000_000 {
-    queue.add(position, ["b"], position)
+    add(edit queue, position, "b")
     queue.finish(next_loan(edit queue).receipt)
   }
 
   expect queue.checkpoint().to_text().size < 100
   queue = restart(queue)
-  add(edit queue, 0)
+  add_from_source(edit queue, 0)
   queue.discard(0)
   expect queue.resume_position() == 1_000_001
-  expect add(edit queue, 1) == :passed_over
-  expect queue.add(1_000_001, ["b"], 0) == :queued
+  expect add_from_source(edit queue, 1) == :passed_over
+  expect add(edit queue, 1_000_001, "b") == :queued
 }
 
 test "only an awaited message can be written off, and it then counts as finished" {
   var queue = restart(busy_queue().0)
-  add(edit queue, 0)
-  expect add(edit queue, 3) fails :beyond_awaited(2)
+  add_from_source(edit queue, 0)
+  expect add_from_source(edit queue, 3) fails :beyond_awaited(2)
   queue.write_off(2)
   for position in [0, 1, 2, 5] {
     expect queue.write_off(position) fails keylanes.NotAwaited { .. }
   }
 
-  expect add(edit queue, 3) == :passed_over
-  expect add(edit queue, 5) fails :beyond_awaited(4)
-  for position in [4, 5] { expect add(edit queue, position) == :queued }
+  expect add_from_source(edit queue, 3) == :passed_over
+  expect add_from_source(edit queue, 5) fails :beyond_awaited(4)
+  for position in [4, 5] { expect add_from_source(edit queue, position) == :queued }
   expect queue.awaited() == [] and queue.size() == 3 and queue.resume_position() == 0
 }
 
@@ -220,6 +211,6 @@ test "messages can be written off in any order, and are passed over if they turn
   queue.write_off(4)
   expect queue.resume_position() == 5
 
-  expect add(edit queue, 0) == :passed_over
-  expect queue.lend(now) is none and queue.checkpoint().end == 5
+  expect add_from_source(edit queue, 0) == :passed_over
+  expect queue.lend(at(0s)) is none and queue.checkpoint().end == 5
 }
