@@ -1,4 +1,4 @@
-import ./tests/helpers { TextQueue, at, lend_all, next_loan, queue_of }
+import ./tests/helpers { TextQueue, at, expect_loan, lend_all, next_loan, queue_of }
 
 test "unrelated messages are lent together, oldest first" {
   var queue = queue_of(["a", "b", "", "a", "c", ""])
@@ -92,6 +92,31 @@ test "a deadline can be moved either way" {
 
   queue.reclaim(at(59m))
   expect queue.status(0) == :on_loan and queue.status(1) == :ready
+}
+
+const two_short_attempts = Options { timeout: 10s, max_attempts: 2 }
+
+test "a loan that's overdue can be answered until it's taken back" {
+  var queue = queue_of(["a", "b"], two_short_attempts)
+  first = expect_loan(edit queue, 0, time: 5s).receipt
+  second = expect_loan(edit queue, 1, time: 5s).receipt
+  for receipt in [first, second] { queue.set_deadline(receipt, at(1s)) }
+  expect queue.next_deadline() == at(1s)
+  expect queue.finish(first) succeeds
+
+  queue.reclaim(at(5s))
+  expect queue.finish(second) fails LoanEnded { position: 1, is_foreign: false }
+  expect queue.status(1) == :ready and queue.attempts(1) == 1 and queue.resume_position() == 1
+}
+
+test "a later loan is due first if its worker read the clock earlier" {
+  var queue = queue_of(["a", "b"], two_short_attempts)
+  first = expect_loan(edit queue, 0, time: 100s)
+  second = expect_loan(edit queue, 1, time: 50s)
+  expect first.deadline == at(110s) and second.deadline == at(60s)
+
+  again = expect_loan(edit queue, 1, attempt: 2, time: 60s)
+  expect again.deadline == at(70s) and queue.is_open(first.receipt)
 }
 
 test "loans with the same deadline all come back" {
@@ -234,6 +259,19 @@ test "discarding a message thaws its keys, and moves the resume position" {
   queue.give_back(next_loan(edit queue).receipt)
   expect queue.discard(0) == "message 0"
   expect queue.resume_position() == 1 and lend_all(edit queue) == [1, 2]
+}
+
+test "a message behind two frozen keys waits until both messages have left" {
+  var queue = queue_of(["a", "b", "ab"], Options { timeout: 10s, max_attempts: 1 })
+  loans = [expect_loan(edit queue, 0), expect_loan(edit queue, 1)]
+  for loan in loans { queue.give_back(loan.receipt) }
+  queue.discard(1)
+  expect queue.is_frozen("a") and not queue.is_frozen("b")
+  expect queue.status(2) == :waiting and queue.resume_position() == 0
+
+  queue.retry(0)
+  queue.finish(expect_loan(edit queue, 0).receipt)
+  expect queue.status(2) == :ready and queue.resume_position() == 2
 }
 
 test "only a message that's set aside can be retried or discarded" {

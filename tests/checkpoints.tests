@@ -1,7 +1,7 @@
 // Takes checkpoints, saves them as text, and carries on from them.
 
 import keylanes { Added, Checkpoint, Loan, Options }
-import ./helpers { TextQueue, add, at, expect_loan, next_loan }
+import ./helpers { TextQueue, add, at, expect_loan, next_loan, queue_of }
 
 const two_attempts = Options { max_attempts: 2 }
 
@@ -69,6 +69,13 @@ test "text with any one character changed is refused" {
   }
 }
 
+test "text with anything before or after it is refused" {
+  expect Checkpoint.from_text(busy_text) succeeds
+
+  text = each("{busy_text}\n", "{busy_text}\r\n", " {busy_text}", "{busy_text}{busy_text}")
+  expect Checkpoint.from_text(text) fails :damaged
+}
+
 fn restart(queue: TextQueue, options: Options = two_attempts) -> TextQueue {
   TextQueue.restore(Checkpoint.from_text(queue.checkpoint().to_text()), options)
 }
@@ -115,6 +122,38 @@ test "a position beyond an awaited one is refused, after the other refusals" {
   expect add(edit queue, -1, "") fails :out_of_order
   expect add(edit queue, Int.max_value(), "") fails :too_large
   expect queue.next_position == 0 and queue.checkpoint().to_text() == busy_text
+}
+
+test "a source with gaps carries on from its checkpoint, and a gap is passed over" {
+  var queue = TextQueue.new(10, Options { timeout: 10s, max_attempts: 2 })
+  for (position, key) in [(12, "a"), (15, "b"), (20, "c")] { add(edit queue, position, key) }
+  expect_loan(edit queue, 12)
+  queue.finish(expect_loan(edit queue, 15).receipt)
+  expect queue.checkpoint().to_text() == "keylanes1 21 12:1 20:0#0217055772"
+
+  queue = restart(queue, queue.options)
+  expect add(edit queue, 11, "d") fails :out_of_order
+  expect add(edit queue, 12, "a") == :queued
+  expect add(edit queue, 13, "e") == :passed_over
+  expect add(edit queue, 21, "f") fails :beyond_awaited(20)
+  expect add(edit queue, 20, "c") == :queued
+  expect add(edit queue, 21, "f") == :queued
+  expect queue.size() == 3 and queue.resume_position() == 12
+}
+
+test "a restored message keeps its attempts, under the new limit and timeout" {
+  var queue = queue_of(["a"], Options { timeout: 10s, max_attempts: 5 })
+  for attempt in 1..=2 { queue.give_back(expect_loan(edit queue, 0, attempt).receipt) }
+
+  queue = restart(queue, Options { timeout: 3s, max_attempts: 3 })
+  add(edit queue, 0, "a")
+  expect queue.status(0) == :ready and queue.attempts(0) == 2
+  expect expect_loan(edit queue, 0, attempt: 3).deadline == at(3s)
+
+  queue.reclaim(at(3s))
+  expect queue.status(0) == :set_aside
+  queue.retry(0)
+  expect queue.attempts(0) == 0
 }
 
 test "a higher limit gives a message that was set aside more attempts" {

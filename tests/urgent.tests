@@ -53,6 +53,15 @@ test "a message that's hurried on loan keeps its loan, and goes first after a ti
   expect_loan(edit queue, 4, attempt: 1, time: 10s)
 }
 
+test "an urgent message goes first from the very moment of a deadline that was moved" {
+  var queue = queue_of(["a", "b", "c", "d"], options)
+  queue.hurry(2)
+  queue.set_deadline(expect_loan(edit queue, 2).receipt, at(1s))
+  expect_loan(edit queue, 0, time: 1s - 1us)
+  expect_loan(edit queue, 2, attempt: 2, time: 1s)
+  expect_loan(edit queue, 1, time: 1s)
+}
+
 test "a position that has finished or was never added can't be hurried" {
   var queue = five_unrelated()
   queue.finish(expect_loan(edit queue, 0).receipt)
