@@ -30,7 +30,7 @@ pub data Options {
   max_attempts: AttemptLimit = 5,  // How many loans of a message may fail before it's set aside.
 }
 
-// Where an unfinished message stands. It's waiting while an earlier one shares a key with it.
+// Where a message in the queue stands. It's waiting while an earlier one shares a key with it.
 pub type Status = waiting | ready | on_loan | set_aside
 
 pub data Loan<T: Owned> {
@@ -97,7 +97,7 @@ pub type Queue<K: Key + Copy + Owned, T: Copy + Owned> {
   pub readonly next_position: Int,  // The least position that `add` accepts.
   entries: Map<Int, Entry<T>>,
   order: Order<K>,
-  unfinished: Positions,
+  positions: Positions,  // The positions of `entries`, in order.
   ready: Ready,
   loans: Loans,
   aside: Positions,
@@ -105,7 +105,7 @@ pub type Queue<K: Key + Copy + Owned, T: Copy + Owned> {
   awaiting: Tally,    // That checkpoint's unfinished messages, until they're added again.
 }
   // The fields agree. proved.stet shows that the queue's rules follow from this.
-  claim every p: Int { @order.has(p) == @has(p) and @unfinished.has(p) == @has(p) }
+  claim every p: Int { @order.has(p) == @has(p) and @positions.has(p) == @has(p) }
   claim every p: Int {
     if @has(p) { p < @next_position }
   }
@@ -162,10 +162,10 @@ pub type Queue<K: Key + Copy + Owned, T: Copy + Owned> {
       if (old self).has_finished(p) { @has_finished(p) }
     }
   }
-  // Nothing else counts a message that's unfinished or awaited as finished.
+  // Nothing else counts a message that's unfinished as finished.
   claim every pub method except [finish, discard, write_off] {
     every p: Int {
-      if (old self).is_outstanding(p) { @is_outstanding(p) }
+      if (old self).is_unfinished(p) { @is_unfinished(p) }
     }
   }
   // A message stays urgent for as long as it's in the queue, and only `hurry` makes one urgent.
@@ -185,7 +185,7 @@ pub type Queue<K: Key + Copy + Owned, T: Copy + Owned> {
 // that it refuses the receipts of other queues.
 pub fn Queue.new(start: Int = 0, options: Options = Options {}) -> Queue<K, T> uses Random.bytes {
   claim result.next_position == start and result.options == options and result.size() == 0
-  claim every p: Int { not result.is_outstanding(p) }
+  claim every p: Int { not result.is_unfinished(p) }
   claim result.end() == start
 
   Queue.with_id(random_id(Int.max_value()), start, options)
@@ -196,7 +196,7 @@ pub fn Queue.new(start: Int = 0, options: Options = Options {}) -> Queue<K, T> u
 pub fn Queue.with_id(id: Int, start: Int = 0, options: Options = Options {}) -> Queue<K, T> {
   claim result.id() == id
   claim result.next_position == start and result.options == options and result.size() == 0
-  claim every p: Int { not result.is_outstanding(p) }
+  claim every p: Int { not result.is_unfinished(p) }
   claim result.end() == start
 
   Queue {
@@ -204,7 +204,7 @@ pub fn Queue.with_id(id: Int, start: Int = 0, options: Options = Options {}) -> 
     next_position: start,
     entries: Map(),
     order: Order.new(),
-    unfinished: Positions.new(),
+    positions: Positions.new(),
     ready: Ready.new(),
     loans: Loans.new(id),
     aside: Positions.new(),
@@ -296,7 +296,7 @@ pub fn Queue.add(edit self, position: Int, take keys: List<K>, take message: T) 
   is_clear = @order.add(position, keys)
   attempts = if is_clear { min(saved_attempts, @options.max_attempts) } else { 0 }
   @entries.put(position, Entry { message, attempts })
-  @unfinished.add(position)
+  @positions.add(position)
   if attempts == @options.max_attempts {
     @aside.add(position)
   } else if is_clear {
@@ -357,7 +357,7 @@ pub fn Queue.finish(edit self, receipt: Receipt) fails LoanEnded {
   claim if succeeds { not (old self).is_behind_another(receipt.position) }
   claim every p: Int { p == receipt.position or @is_same_or_cleared(old self, p) }
 
-  if not @is_open(receipt) { fail @refusal(receipt) }
+  if not @is_open(receipt) { fail @receipt_refusal(receipt) }
   _ = @remove(receipt.position)
 }
 
@@ -378,7 +378,7 @@ pub fn Queue.give_back(edit self, receipt: Receipt) fails LoanEnded {
   claim @has_same_messages(old self)
   claim every p: Int { p == receipt.position or @has_same_standing(old self, p) }
 
-  if not @is_open(receipt) { fail @refusal(receipt) }
+  if not @is_open(receipt) { fail @receipt_refusal(receipt) }
   @take_back(receipt.position)
 }
 
@@ -393,7 +393,7 @@ pub fn Queue.set_deadline(edit self, receipt: Receipt, deadline: MonotonicTime) 
   claim @attempts(receipt.position) == (old self).attempts(receipt.position)
   claim every p: Int { p == receipt.position or @has_same_standing(old self, p) }
 
-  if not @is_open(receipt) { fail @refusal(receipt) }
+  if not @is_open(receipt) { fail @receipt_refusal(receipt) }
   @loans.set_deadline(receipt.position, deadline)
 }
 
@@ -490,11 +490,11 @@ pub fn Queue.write_off(edit self, position: Int) fails NotAwaited {
 // A user's release checks generic code's guards without its claims, and would reject a plain index.
 // So this panics explicitly, and each caller proves that it won't.
 fn Queue.entry(self, position: Int) -> edit Entry<T> {
-  @entries.get(position) else panic("an unfinished message has an entry")
+  @entries.get(position) else panic("a message in the queue has an entry")
 }
 
 // Says why a receipt that isn't open is refused.
-fn Queue.refusal(self, receipt: Receipt) -> LoanEnded {
+fn Queue.receipt_refusal(self, receipt: Receipt) -> LoanEnded {
   LoanEnded { position: receipt.position, is_foreign: receipt.queue_id != @id() }
 }
 
@@ -514,7 +514,7 @@ fn Queue.remove(edit self, position: Int) -> T {
 
   @loans.close(position)
   @aside.remove(position)
-  @unfinished.remove(position)
+  @positions.remove(position)
   @ready.forget(position)
   @ready.add_all(@order.remove(position))
   prove @entries.has(position)  // This rules out the panic.
@@ -562,15 +562,15 @@ pub fn Queue.next_deadline(self) -> MonotonicTime? {
 // Returns the position from which to read the source after a restart. Every message that was added
 // before it has finished.
 pub fn Queue.resume_position(self) -> Int {
-  // It never passes a message that's unfinished or awaited, or one that has never been read.
+  // It never passes a message that's unfinished, or one that has never been read.
   claim (result <= @next_position or result <= @restored_end) and every p: Int {
-    if @is_outstanding(p) { result <= p }
+    if @is_unfinished(p) { result <= p }
   }
 
   // It's as far on as that allows.
-  claim @is_outstanding(result) or (result >= @next_position and result >= @restored_end)
+  claim @is_unfinished(result) or (result >= @next_position and result >= @restored_end)
 
-  @unfinished.oldest() else @awaiting.oldest() else @end()
+  @positions.oldest() else @awaiting.oldest() else @end()
 }
 
 // Returns how far the source has been read, by this queue or by those before it.
@@ -601,17 +601,17 @@ pub fn Queue.checkpoint(self) -> Checkpoint {
 // Returns the id that this queue's receipts have as their `queue_id`.
 pub fn Queue.id(self) -> Int { @loans.queue_id }
 
-// Returns the number of unfinished messages.
+// Returns the number of messages in the queue. One that's awaited isn't in it yet.
 pub fn Queue.size(self) -> Size {
   claim (result == 0) == every p: Int { not @has(p) }
 
   @entries.size
 }
 
-// Returns whether there's an unfinished message at a position.
+// Returns whether the queue has a message at a position. That's false of one that's awaited.
 pub fn Queue.has(self, position: Int) -> Bool { @entries.has(position) }
 
-// Returns whether there's an unfinished message at a position, and it's been hurried.
+// Returns whether the queue has a message at a position, and it's been hurried.
 pub fn Queue.is_urgent(self, position: Int) -> Bool { @ready.is_urgent(position) }
 
 // Returns a copy of a message, since a borrow couldn't be returned through a shared port.
@@ -627,9 +627,11 @@ pub fn Queue.keys(self, position: Int) -> List<K>? {
   @order.keys(position)
 }
 
-// Returns how many times a message has been lent, since it was added or last retried.
+// Returns how many of its attempts a message has used, counting an open loan and any that it kept
+// from a checkpoint. `retry` starts the count again.
 pub fn Queue.attempts(self, position: Int) -> Int? { @entries.get(position)?.attempts }
 
+// Returns where a message stands, if it's in the queue.
 pub fn Queue.status(self, position: Int) -> Status? {
   if not @has(position) { return none }
   if @loans.has(position) { return :on_loan }
@@ -651,13 +653,17 @@ pub spec fn Queue.awaits_before(self, position: Int) -> Bool {
   any earlier: Int { earlier < position and @is_awaited(earlier) }
 }
 
-pub spec fn Queue.is_outstanding(self, position: Int) -> Bool {
+// A message is unfinished while it's in the queue, or is awaited.
+pub spec fn Queue.is_unfinished(self, position: Int) -> Bool {
   @has(position) or @is_awaited(position)
 }
 
+// This is the earlier name of `is_unfinished`. It stays because users' own claims may have it.
+pub spec fn Queue.is_outstanding(self, position: Int) -> Bool { @is_unfinished(position) }
+
 // The source has been read past this position, and there's nothing left to do there.
 pub spec fn Queue.has_finished(self, position: Int) -> Bool {
-  (position < @next_position or position < @restored_end) and not @is_outstanding(position)
+  (position < @next_position or position < @restored_end) and not @is_unfinished(position)
 }
 
 pub spec fn Queue.awaits_the_same_except(self, other: Queue<K, T>, position: Int) -> Bool {

@@ -140,7 +140,7 @@ pub fn lend_without_hurrying(edit queue: Queue, calls: [Call], now: MonotonicTim
 
 // A restart, with any options, neither forgets a message nor brings one back.
 pub fn restart(queue: Queue, options: Options) -> Queue {
-  claim every p: Int { result.is_awaited(p) == queue.is_outstanding(p) }
+  claim every p: Int { result.is_awaited(p) == queue.is_unfinished(p) }
   claim every p: Int { result.has_finished(p) == queue.has_finished(p) }
   claim result.resume_position() == queue.resume_position()
   claim every p: Int { not result.is_urgent(p) }
@@ -164,14 +164,14 @@ pub fn lend_later(edit queue: Queue, finished: Int, events: [Event], now: Monoto
   queue.lend(now)?.position
 }
 
-// Nor does the resume position pass one that's unfinished or awaited, unless a call names it.
+// Nor does the resume position pass one that's unfinished, unless a call names it.
 pub fn resume_later(edit queue: Queue, position: Int, events: [Event]) -> Int {
-  proved require queue.is_outstanding(position)
+  proved require queue.is_unfinished(position)
   proved require every event in events { not lets_go(event, position) }
-  claim result == queue.resume_position() <= position and queue.is_outstanding(position)
+  claim result == queue.resume_position() <= position and queue.is_unfinished(position)
 
   for event in events {
-    invariant queue.is_outstanding(position)
+    invariant queue.is_unfinished(position)
 
     apply(edit queue, event)
   }

@@ -1,4 +1,4 @@
-// Knows which unfinished messages are clear, which means that no earlier one shares a key with
+// Knows which messages in the queue are clear, which means that no earlier one shares a key with
 // them. A message is named by its position.
 
 import ./lanes { Lanes }

@@ -3,32 +3,36 @@
 
 import ./positions { Positions }
 
-pub type Ready { hurried: Set<Int>, urgent: Positions, others: Positions }
-  // Each message that's ready is in `urgent` if it's been hurried, and otherwise in `others`.
+pub type Ready {
+  urgent: Set<Int>,  // Every urgent message, whether or not it's ready.
+  front: Positions,
+  back: Positions,
+}
+  // Each message that's ready is in `front` if it's urgent, and otherwise in `back`.
   claim every p: Int {
-    if @hurried.has(p) { not @others.has(p) } else { not @urgent.has(p) }
+    if @urgent.has(p) { not @back.has(p) } else { not @front.has(p) }
   }
 
 pub fn Ready.new() -> Ready {
   claim every p: Int { not result.has(p) and not result.is_urgent(p) }
 
-  Ready { hurried: Set(), urgent: Positions.new(), others: Positions.new() }
+  Ready { urgent: Set(), front: Positions.new(), back: Positions.new() }
 }
 
-pub fn Ready.has(self, position: Int) -> Bool { @others.has(position) or @urgent.has(position) }
+pub fn Ready.has(self, position: Int) -> Bool { @back.has(position) or @front.has(position) }
 
-pub fn Ready.is_urgent(self, position: Int) -> Bool { @hurried.has(position) }
+pub fn Ready.is_urgent(self, position: Int) -> Bool { @urgent.has(position) }
 
 pub fn Ready.add(edit self, position: Int) {
   claim every p: Int { @has(p) == ((old self).has(p) or p == position) }
-  claim identical(@hurried, old @hurried)
+  claim identical(@urgent, old @urgent)
 
-  if @is_urgent(position) { @urgent.add(position) } else { @others.add(position) }
+  if @is_urgent(position) { @front.add(position) } else { @back.add(position) }
 }
 
 pub fn Ready.add_all(edit self, positions: [Int]) {
   claim every p: Int { @has(p) == ((old self).has(p) or positions.has(p)) }
-  claim identical(@hurried, old @hurried)
+  claim identical(@urgent, old @urgent)
 
   for position in positions { @add(position) }
 }
@@ -44,9 +48,9 @@ pub fn Ready.pop(edit self) -> Int? {
   }
 
   claim every p: Int { @has(p) == ((old self).has(p) and result != p) }
-  claim identical(@hurried, old @hurried)
+  claim identical(@urgent, old @urgent)
 
-  @urgent.pop_oldest() else @others.pop_oldest()
+  @front.pop_oldest() else @back.pop_oldest()
 }
 
 // Makes a message urgent, whether or not it's ready.
@@ -54,10 +58,10 @@ pub fn Ready.hurry(edit self, position: Int) {
   claim every p: Int { @has(p) == (old self).has(p) }
   claim every p: Int { @is_urgent(p) == ((old self).is_urgent(p) or p == position) }
 
-  @hurried.add(position)
-  if @others.has(position) {
-    @others.remove(position)
-    @urgent.add(position)
+  @urgent.add(position)
+  if @back.has(position) {
+    @back.remove(position)
+    @front.add(position)
   }
 }
 
@@ -67,5 +71,5 @@ pub fn Ready.forget(edit self, position: Int) {
   claim every p: Int { @has(p) == (old self).has(p) }
   claim every p: Int { @is_urgent(p) == ((old self).is_urgent(p) and p != position) }
 
-  @hurried.swap_remove(position)
+  @urgent.swap_remove(position)
 }

@@ -10,7 +10,7 @@ type Label = Int where 0 <= it < 5
 type Small = Int where 0 <= it < 4
 type Limit = Int where 1 <= it <= 3
 
-// A u8 picks a loan, counting back from the latest, or an unfinished message, or a position.
+// A u8 picks a loan, counting back from the latest, or a message in the queue, or a position.
 type Step =
   | add(Small, List<Label>)
   | lend
@@ -47,7 +47,7 @@ type Model {
   first_loan: Int = 0,  // Any before this one were made before the last restart.
 }
 
-fn Model.outstanding(self) -> List<Saved> {
+fn Model.unfinished(self) -> List<Saved> {
   @messages.map(message => Saved { position: message.position, attempts: message.attempts })
     + @awaited
 }
@@ -57,7 +57,7 @@ fn Model.end(self) -> Int {
 }
 
 fn Model.resume_position(self) -> Int {
-  @outstanding().map(saved => saved.position).min() else @end()
+  @unfinished().map(saved => saved.position).min() else @end()
 }
 
 fn Model.status(self, at: Int) -> Status {
@@ -175,7 +175,7 @@ fn Pair.restart(edit self, max_attempts: Limit) {
   @model = Model {
     next_position: @model.resume_position(),
     max_attempts,
-    awaited: @model.outstanding(),
+    awaited: @model.unfinished(),
     saved_end: @model.end(),
     first_loan: @receipts.size,
   }
@@ -263,10 +263,10 @@ fn Pair.compare(self) {
   for saved in @model.awaited { expect @queue.status(saved.position) is none }
 
   checkpoint = @queue.checkpoint()
-  outstanding = @model.outstanding()
+  unfinished = @model.unfinished()
   expect checkpoint.end == @model.end()
-  expect checkpoint.positions() == outstanding.map(saved => saved.position)
-  for saved in outstanding { expect checkpoint.attempts(saved.position) == saved.attempts }
+  expect checkpoint.positions() == unfinished.map(saved => saved.position)
+  for saved in unfinished { expect checkpoint.attempts(saved.position) == saved.attempts }
 
   for position in -1..=@model.end() + 1 {
     expect @queue.is_urgent(position)
