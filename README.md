@@ -177,7 +177,7 @@ A message with a few Int keys takes about a microsecond from `add` to `finish`, 
 - A call that's refused changes nothing, and its failure has the right cause or position. A `LoanEnded` is foreign exactly when the receipt has another id.
 - Each call that edits the queue comes to an end. None of the package's lookups fails, and none of its calls of `panic` is reached.
 
-The claims are in keylanes.stet and proved.stet, and those that they rest on are in src/.
+The claims are in queue/ and proved.stet, and those that they rest on are in src/.
 
 ### Where the proofs stop
 - They're for Text keys and messages, and rely on the claims of Stet's own collections.
