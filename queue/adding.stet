@@ -79,25 +79,10 @@ pub fn Queue.add(edit self, position: Int, take keys: List<K>, take message: T) 
     p == position or (@has_same_message(old self, p) and @has_same_standing(old self, p))
   }
 
-  if position < @next_position { fail :out_of_order }
-  next_position = position.checked_add(1) else fail :too_large
-  if @awaiting.oldest() is some(oldest) and oldest < position { fail :beyond_awaited(oldest) }
-  @next_position = next_position
-
-  var saved_attempts = 0
-  if position < @restored_end {
-    saved_attempts = @awaiting.remove(position) else return :passed_over
-  }
-
-  is_clear = @order.add(position, keys)
-  attempts = if is_clear { min(saved_attempts, @options.max_attempts) } else { 0 }
-  @entries.put(position, Entry { message, attempts })
-  @positions.add(position)
-  if attempts == @options.max_attempts {
-    @aside.add(position)
-  } else if is_clear {
-    @ready.add(position)
-  }
-
+  next_position = @check_position(position)
+  settled = @settle_with_checkpoint(position)
+  @next_position = next_position  // Even a message that's passed over counts as added.
+  saved_attempts = settled else return :passed_over
+  @place(position, keys, message, saved_attempts)
   :queued
 }
