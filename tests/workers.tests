@@ -13,6 +13,8 @@ const timeout = 1s
 // No message but the one that has an x fails this often.
 const max_attempts = 3
 
+const options = Options { timeout, max_attempts }
+
 shared port Work = Queue<u8, Text> {
   add,
   lend,
@@ -101,14 +103,17 @@ fn handle(loan: Loan<Text>) {
   }
 }
 
-test "workers that race keep the order, and finish all that isn't linked to a frozen key"
-    with Work = Queue<u8, Text>.new(0, Options { timeout, max_attempts }),
-      Witness = Observations {} {
+// Each test gets new ones, unless it names its own.
+with Work = Queue<u8, Text>.new(0, options), Witness = Observations {}
+
+// Simulates workers beside some other tasks. Whatever those do, the workers have to finish all that
+// isn't linked to the frozen key, and nothing else.
+fn race_workers(count: Size, others: fn()) {
   // A last attempt has to be on time, or its message would rightly be set aside.
   sim.set_max_delay(100ms)
   until = Clock.monotonic() + 60s
   simulate(() => {
-    _ = tasks.all(read_source, () => tasks.map_index(4, _ => run_worker(until)))
+    _ = tasks.all(others, () => tasks.map_index(count, _ => run_worker(until)))
   })
 
   for position in 0..source.size {
@@ -116,6 +121,11 @@ test "workers that race keep the order, and finish all that isn't linked to a fr
   }
 
   expect Work.set_aside() == [3] and Work.resume_position() == 3 and Work.size() == 3
+  expect Work.awaited() == [] and Work.checkpoint().positions() == linked_to_x
+}
+
+test "workers that race keep the order, and finish all that isn't linked to a frozen key" {
+  race_workers(4, read_source)
 }
 
 // Hurries messages at any stage. Each one that's accepted has to stay urgent until it finishes.
@@ -137,24 +147,8 @@ fn hurry_at_random() {
   }
 }
 
-test "workers keep the order while other tasks hurry messages"
-    with Work = Queue<u8, Text>.new(0, Options { timeout, max_attempts }),
-      Witness = Observations {} {
-  sim.set_max_delay(100ms)
-  until = Clock.monotonic() + 60s
-  simulate(() => {
-    _ = tasks.all(
-      read_source,
-      () => tasks.map_index(2, _ => hurry_at_random()),
-      () => tasks.map_index(2, _ => run_worker(until)),
-    )
-  })
-
-  for position in 0..source.size {
-    expect Witness.has_finished(position) == not linked_to_x.has(position)
-  }
-
-  expect Work.set_aside() == [3] and Work.size() == 3
+test "workers keep the order while other tasks hurry messages" {
+  race_workers(2, () => { _ = tasks.all(read_source, hurry_at_random, hurry_at_random) })
 }
 
 const finished_before_the_crash = [1, 9]
@@ -162,7 +156,6 @@ const missing_from_the_source = 5
 
 // The consumer crashed with every message but the last read, and several on loan.
 fn restored_queue() -> Queue<u8, Text> {
-  options = Options { timeout, max_attempts }
   var queue = Queue<u8, Text>.new(0, options)
   for position in 0..source.size - 1 { queue.add(position, source[position].bytes, "") }
   while queue.lend(Clock.monotonic()) is some(loan) {
@@ -204,19 +197,5 @@ fn save_checkpoints() {
 test "a reader, a saver and workers can share a restored queue"
     with Work = restored_queue(),
       Witness = Observations { done: Set.of(finished_before_the_crash) } {
-  sim.set_max_delay(100ms)
-  until = Clock.monotonic() + 60s
-  simulate(() => {
-    _ = tasks.all(
-      read_source_again,
-      save_checkpoints,
-      () => tasks.map_index(4, _ => run_worker(until)),
-    )
-  })
-
-  for position in 0..source.size {
-    expect Witness.has_finished(position) == not linked_to_x.has(position)
-  }
-
-  expect Work.awaited() == [] and Work.checkpoint().positions() == linked_to_x
+  race_workers(4, () => { _ = tasks.all(read_source_again, save_checkpoints) })
 }
