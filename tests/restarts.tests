@@ -16,7 +16,7 @@ type Step =
   | give_back(u8)
   | time_out
   | discard
-  | save
+  | save_position
   | save_checkpoint
   | read
   | crash
@@ -29,11 +29,13 @@ type Job { loan: Loan<Int>, run: Int }
 // `done` has the messages that had finished when the checkpoint was taken.
 type Snapshot { text: Text, done: Set<Int> }
 
+// What a restart goes back to.
+type Saved = position(Int) | checkpoint(Snapshot)
+
 type Consumer {
   queue: Queue<Label, Int>,
   source: List<List<Label>> = [],  // The keys of the message at each position.
-  saved: Int = 0,
-  snapshot: Snapshot? = none,  // A restart uses this in place of `saved`.
+  saved: Saved = :position(0),
   run: Int = 0,
   done: Set<Int> = Set(),  // The messages that have finished, and won't be read again in this run.
   jobs: List<Job> = [],
@@ -57,11 +59,10 @@ fn Consumer.apply(edit self, step: Step) {
     :give_back(pick) => @answer(pick, is_success: false)
     :time_out => @now += options.timeout
     :discard => for position in @queue.set_aside() { @record(@queue.discard(position)) }
-    :save => {
-      @saved = @queue.resume_position()
-      @snapshot = none
+    :save_position => @saved = :position(@queue.resume_position())
+    :save_checkpoint => {
+      @saved = :checkpoint(Snapshot { text: @queue.checkpoint().to_text(), done: @done })
     }
-    :save_checkpoint => @snapshot = Snapshot { text: @queue.checkpoint().to_text(), done: @done }
     :crash => @restart()
   }
 
@@ -101,17 +102,18 @@ fn Consumer.record(edit self, position: Int) {
 // This takes no time, so the new queue's loans can match the old one's in all but their queue.
 fn Consumer.restart(edit self) {
   @run += 1
-  if @snapshot is some(snapshot) {
-    // The source is read again a step at a time, so the next checkpoint or crash may come first.
-    @done = snapshot.done
-    @queue = Queue.restore(Checkpoint.from_text(snapshot.text), options)
-    return
+  match @saved {
+    :position(start) => {
+      @done.retain(position => position < start)
+      @queue = Queue.new(start, options)
+      for position in start..@source.size { @queue.add(position, @source[position], position) }
+    }
+    :checkpoint(snapshot) => {
+      // The source is read again a step at a time, so the next checkpoint or crash may come first.
+      @done = snapshot.done
+      @queue = Queue.restore(Checkpoint.from_text(snapshot.text), options)
+    }
   }
-
-  saved = @saved
-  @done.retain(position => position < saved)
-  @queue = Queue.new(saved, options)
-  for position in saved..@source.size { @queue.add(position, @source[position], position) }
 }
 
 // Whatever went before, workers that answer then get through the whole source.
@@ -134,7 +136,8 @@ test "no message is skipped or reordered by crashes" (steps: List<Step>) {
   consumer.drain()
 }
 
-fn busy_step(edit rng: random.Rng) -> Step {
+// `save` is the step by which this consumer saves.
+fn busy_step(edit rng: random.Rng, save: Step) -> Step {
   pick = u8(rng.below(256))
   match rng.below(20) {
     0 | 1 => :write(List.filled_by(rng.below(3), _ => Label(rng.below(3))))
@@ -143,7 +146,7 @@ fn busy_step(edit rng: random.Rng) -> Step {
     13 | 14 => :give_back(pick)
     15 => :time_out
     16 => :discard
-    17 | 18 => :save
+    17 | 18 => save
     else => :crash
   }
 }
@@ -151,9 +154,9 @@ fn busy_step(edit rng: random.Rng) -> Step {
 // Generated lists of steps are short, so few of them answer a loan from before a crash.
 test "no message is skipped or reordered over a long run of crashes" {
   var consumer = Consumer.new(), rng = random.new(each(1..=8))
-  for _ in 0..600 { consumer.apply(busy_step(edit rng)) }
+  for _ in 0..600 { consumer.apply(busy_step(edit rng, :save_position)) }
 
-  expect consumer.saved > 0
+  expect consumer.saved is :position(start) and start > 0
   consumer.drain()
 }
 
@@ -161,9 +164,9 @@ test "no message is skipped, reordered or done again over a long run of checkpoi
   var consumer = Consumer.new(), rng = random.new(each(1..=8))
   var saved_while_awaiting = 0
   for _ in 0..1000 {
-    step: Step = if rng.below(4) == 0 { :read } else { busy_step(edit rng) }
-    if step is :save and consumer.queue.awaited().size > 0 { saved_while_awaiting += 1 }
-    consumer.apply(if step is :save { :save_checkpoint } else { step })
+    step: Step = if rng.below(4) == 0 { :read } else { busy_step(edit rng, :save_checkpoint) }
+    if step is :save_checkpoint and consumer.queue.awaited().size > 0 { saved_while_awaiting += 1 }
+    consumer.apply(step)
   }
 
   expect saved_while_awaiting > 0
