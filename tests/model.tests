@@ -1,6 +1,6 @@
 // Compares the queue with a plain list of messages, which is searched from the start each time.
 
-import keylanes { Checkpoint, Options, Queue, Receipt, Status }
+import keylanes { Added, Checkpoint, Options, Queue, Receipt, Status }
 import random
 
 const timeout = 3s
@@ -82,6 +82,37 @@ fn Model.find_loan(self, number: Int) -> Int? {
   @messages.find_where(message => message.state is :lent(n, _) and n == number)
 }
 
+// Returns the oldest awaited position that a message at this one would overtake.
+fn Model.awaited_before(self, position: Int) -> Int? {
+  @awaited.first_where(saved => saved.position < position)?.position
+}
+
+// Adds a message that overtakes none that's awaited.
+fn Model.add(edit self, position: Int, keys: [Label]) -> Added {
+  @next_position = position + 1
+  awaited_at = @awaited.find_where(saved => saved.position == position)
+  if awaited_at is none and position < @saved_end { return :passed_over }
+
+  @messages.push(Message { position, keys })
+  if awaited_at is some(at) {
+    saved = @awaited.remove(at)
+    @restore_attempts(@messages.size - 1, saved.attempts)
+  }
+
+  :queued
+}
+
+// A message comes back from a checkpoint with its attempts, unless it has to wait.
+fn Model.restore_attempts(edit self, at: Int, attempts: Int) {
+  if @status(at) == :waiting { return }
+  if attempts < @max_attempts {
+    @messages[at].attempts = attempts
+  } else {
+    @messages[at].attempts = @max_attempts
+    @messages[at].state = :aside
+  }
+}
+
 fn Message.count_failure(edit self, max_attempts: Int) {
   @state = if @attempts < max_attempts { :queued } else { :aside }
 }
@@ -112,29 +143,11 @@ fn Pair.apply(edit self, step: Step) {
       @queue.reclaim(@now)
       @model.reclaim(@now)
     }
-    :finish(pick) => if @open_loan(pick) is some((number, at)) {
-      @queue.finish(@receipts[number])
-      _ = @model.messages.remove(at)
-    }
-    :give_back(pick) => if @open_loan(pick) is some((number, at)) {
-      @queue.give_back(@receipts[number])
-      @model.messages[at].count_failure(@model.max_attempts)
-    }
-    :set_deadline(pick, seconds) => if @open_loan(pick) is some((number, at)) {
-      deadline = @now + seconds * 2s
-      @queue.set_deadline(@receipts[number], deadline)
-      @model.messages[at].state = :lent(number, deadline)
-    }
-    :retry(pick) => if @set_aside(pick) is some(at) {
-      edit message = @model.messages[at]
-      @queue.retry(message.position)
-      message.state = :queued
-      message.attempts = 0
-    }
-    :discard(pick) => if @set_aside(pick) is some(at) {
-      position = @model.messages.remove(at).position
-      expect @queue.discard(position) == "message {position}"
-    }
+    :finish(pick) => @answer(pick, :finish)
+    :give_back(pick) => @answer(pick, :give_back)
+    :set_deadline(pick, seconds) => @answer(pick, :set_deadline(@now + seconds * 2s))
+    :retry(pick) => @thaw(pick, :retry)
+    :discard(pick) => @thaw(pick, :discard)
     :restart(max_attempts) => @restart(max_attempts)
     :write_off(pick) => @write_off(@model.next_position - 1 + Int(pick) % 8)
     :hurry(pick) => @hurry(@model.next_position + 1 - Int(pick) % 16)
@@ -145,27 +158,10 @@ fn Pair.apply(edit self, step: Step) {
 
 fn Pair.add(edit self, position: Int, keys: [Label]) {
   text = "message {position}"
-  if @model.awaited.first_where(saved => saved.position < position) is some(skipped) {
-    expect @queue.add(position, keys, text) fails :beyond_awaited(skipped.position)
-    return
-  }
-
-  added = @queue.add(position, keys, text)
-  @model.next_position = position + 1
-  awaited_at = @model.awaited.find_where(saved => saved.position == position)
-  if awaited_at is none and position < @model.saved_end {
-    expect added == :passed_over
-    return
-  }
-
-  expect added == :queued
-  @model.messages.push(Message { position, keys })
-  saved = @model.awaited.remove(awaited_at else return)
-  at = @model.messages.size - 1
-  if @model.status(at) == :waiting { return }
-  @model.messages[at].attempts = saved.attempts
-  if saved.attempts >= @model.max_attempts {
-    @model.messages[at] = Message { position, keys, attempts: @model.max_attempts, state: :aside }
+  if @model.awaited_before(position) is some(oldest) {
+    expect @queue.add(position, keys, text) fails :beyond_awaited(oldest)
+  } else {
+    expect @queue.add(position, keys, text) == @model.add(position, keys)
   }
 }
 
@@ -217,17 +213,39 @@ fn Pair.lend(edit self) {
   @receipts.push(loan.receipt)
 }
 
-// Returns a loan's number and its message's index. If it has ended, every answer has to be refused.
-fn Pair.open_loan(edit self, pick: u8) -> (Int, Int)? {
-  if @receipts.is_empty() { return none }
-  number = @receipts.size - 1 - Int(pick) % @receipts.size
-  if @model.find_loan(number) is some(at) { return (number, at) }
+type Answer = finish | give_back | set_deadline(MonotonicTime)
 
+// Answers a loan, which may have ended.
+fn Pair.answer(edit self, pick: u8, answer: Answer) {
+  if @receipts.is_empty() { return }
+  number = @receipts.size - 1 - Int(pick) % @receipts.size
+  at = @model.find_loan(number) else {
+    @expect_answers_refused(number)
+    return
+  }
+
+  receipt = @receipts[number]
+  match answer {
+    :finish => {
+      @queue.finish(receipt)
+      _ = @model.messages.remove(at)
+    }
+    :give_back => {
+      @queue.give_back(receipt)
+      @model.messages[at].count_failure(@model.max_attempts)
+    }
+    :set_deadline(deadline) => {
+      @queue.set_deadline(receipt, deadline)
+      @model.messages[at].state = :lent(number, deadline)
+    }
+  }
+}
+
+fn Pair.expect_answers_refused(edit self, number: Int) {
   receipt = @receipts[number]
   expect @queue.finish(receipt) fails refusal and @is_right(refusal, number)
   expect @queue.give_back(receipt) fails refusal and @is_right(refusal, number)
   expect @queue.set_deadline(receipt, @now) fails refusal and @is_right(refusal, number)
-  none
 }
 
 // Only the queue that made a loan can say that it has ended.
@@ -242,16 +260,34 @@ fn Pair.is_right(self, refusal: keylanes.LoanEnded, number: Int) -> Bool {
   refusal.position == position and "{refusal}" == words
 }
 
-// Returns a message's index. If it isn't set aside, retrying and discarding have to be refused.
-fn Pair.set_aside(edit self, pick: u8) -> Int? {
-  if @model.messages.is_empty() { return none }
-  at = Int(pick) % @model.messages.size
-  if @model.messages[at].state is :aside { return at }
+type Thaw = retry | discard
 
+// Retries or discards a message, which may not be set aside.
+fn Pair.thaw(edit self, pick: u8, thaw: Thaw) {
+  if @model.messages.is_empty() { return }
+  at = Int(pick) % @model.messages.size
   position = @model.messages[at].position
+  if @model.messages[at].state is not :aside {
+    @expect_thaws_refused(position)
+    return
+  }
+
+  match thaw {
+    :retry => {
+      @queue.retry(position)
+      @model.messages[at].state = :queued
+      @model.messages[at].attempts = 0
+    }
+    :discard => {
+      expect @queue.discard(position) == "message {position}"
+      _ = @model.messages.remove(at)
+    }
+  }
+}
+
+fn Pair.expect_thaws_refused(edit self, position: Int) {
   expect @queue.retry(position) fails keylanes.NotSetAside { .. }
   expect @queue.discard(position) fails keylanes.NotSetAside { .. }
-  none
 }
 
 fn Pair.compare(self) {
