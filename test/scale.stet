@@ -1,6 +1,9 @@
 // Times the queue on large loads of awkward shapes. It fails if a message costs much more in a
 // large load than in a small one, as it would if the cost grew with the backlog, or with the square
 // of a message's keys.
+//
+// A load is a function that does one job `count` times, and returns how many times it was done.
+// Most finish a message, but one writes a message off, and another takes a checkpoint.
 
 import keylanes { Checkpoint, Options, Queue }
 import random
@@ -14,17 +17,17 @@ const max_slowdown = 20
 
 type Work = Queue<Int, Int>
 
-type WrongCount { load: Text, finished: Int, count: Int }
+type WrongCount { load: Text, done: Int, count: Int }
 
 WrongCount is Shown {
-  fn text(self) -> LogLine { "{@load}: {@finished} of {@count} messages finished" }
+  fn text(self) -> LogLine { "{@load}: {@done} of {@count} jobs were done" }
 }
 
 type TooSlow { load: Text, slowdown: Int }
 
 TooSlow is Shown {
   fn text(self) -> LogLine {
-    "{@load}: a message costs {@slowdown} times as much in a large load"
+    "{@load}: a job costs {@slowdown} times as much in a large load"
   }
 }
 
@@ -174,38 +177,31 @@ fn urgent_but_waiting(count: Int, now: MonotonicTime) -> Int {
   finish_all(edit queue, now)
 }
 
-// The million messages have to take a few seconds at most.
-fn hurry_half_a_million() {
-  count = 1_000_000
-  load = "half of a million messages are hurried"
+// Returns the time that a load of `count` jobs takes to run `repeats` times.
+fn time<E>(
+  load: Str,
+  count: Int,
+  repeats: Int,
+  run: fn(Int, MonotonicTime) -> Int fails E,
+) -> Duration fails E | WrongCount {
   start = Clock.monotonic()
-  finished = half_hurried(count, start)
-  took = Clock.monotonic() - start
-  if finished != count { fail WrongCount { load, finished, count } }
-  if took > 10s { fail TookTooLong { load, took } }
-  Console.print("{load}: {took.ms()} ms in all")
-}
-
-// Returns the time that `large` messages take, in loads of `count`.
-fn time<E>(load: Str, count: Int, run: fn(Int, MonotonicTime) -> Int fails E) -> Duration
-    fails E | WrongCount {
-  start = Clock.monotonic()
-  for _ in 0..large / count {
-    finished = run(count, start)
-    if finished != count { fail WrongCount { load, finished, count } }
+  for _ in 0..repeats {
+    done = run(count, start)
+    if done != count { fail WrongCount { load, done, count } }
   }
 
   Clock.monotonic() - start
 }
 
+// Compares one large load with as many jobs in small loads.
 fn measure<E>(load: Str, run: fn(Int, MonotonicTime) -> Int fails E)
     fails E | WrongCount | TooSlow {
-  in_small_loads = time(load, small, run)
-  in_one_load = time(load, large, run)
+  in_small_loads = time(load, small, large / small, run)
+  in_one_load = time(load, large, 1, run)
   slowdown = in_one_load / in_small_loads
   if slowdown >= max_slowdown { fail TooSlow { load, slowdown } }
   Console.print(
-    "{load}: {ns_each(in_one_load)} ns a message, or {ns_each(in_small_loads)} in small loads"
+    "{load}: {ns_each(in_one_load)} ns each, or {ns_each(in_small_loads)} in small loads"
   )
 }
 
@@ -225,5 +221,10 @@ fn main() {
   measure("checkpoints after a backlog has finished", checkpoints_after_a_backlog)
   measure("half of a backlog is hurried", half_hurried)
   measure("urgent messages wait behind a backlog", urgent_but_waiting)
-  hurry_half_a_million()
+
+  // A million messages have to take a few seconds at most.
+  load = "half of a million messages are hurried"
+  took = time(load, 1_000_000, 1, half_hurried)
+  if took > 10s { fail TookTooLong { load, took } }
+  Console.print("{load}: {took.ms()} ms in all")
 }
