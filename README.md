@@ -3,6 +3,7 @@ A work queue that lends unrelated messages in parallel, and keeps those that sha
 
 Add it to your project with `stet add DIR local/keylanes`, where DIR is this folder. `Queue.new` and `Queue.restore` draw a random id, so put the line `may use Random.bytes` under the package's entry in package.stet. To do without that grant, call `Queue.with_id` or `Queue.restore_with_id`, and give each queue a different id yourself.
 
+<!-- example: first -->
 ```stet
 import tasks
 import local/keylanes { Options, Queue }
@@ -77,6 +78,7 @@ After `queue.hurry(position)`, that message is *urgent*. Of the messages that ar
 ## Carrying on after a restart
 A checkpoint has its end, which is how far the source has been read, and the position and attempts of each unfinished message. It has no messages, keys, options, receipts, times or urgency. `to_text` turns it into one line of printable ASCII, and `Checkpoint.from_text` refuses that line if it's been cut short or has a character changed. To look inside one, use its `end`, `positions()`, `attempts(position)` and `resume_position()`.
 
+<!-- example: restart -->
 ```stet
 import io
 import local/keylanes { Checkpoint, Options, Queue }
@@ -136,6 +138,7 @@ Order is kept from the point that you saved, since the queue can't know what fin
 
 To guard against that, store with each key's state the position of the last message that changed it. If `loan.position` isn't after that, leave that key alone, and still finish the loan.
 
+<!-- example: guard -->
 ```stet
 data Account { balance: Int = 0, last_position: Int? = none }
 

@@ -14,14 +14,11 @@ rm -f src/main.tests
 stet add "$package" local/keylanes
 echo '  may use Random.bytes' >> package.stet
 
-readme_example() {
-  awk -v wanted="$1" '/^```$/ { inside = 0 } inside; /^```stet$/ { inside = (++seen == wanted) }' \
-    "$package/README.md" | sed 's/^fn main()/pub fn example()/'
-}
+readme_example() { "$package/test/readme/example.sh" "$1" | sed 's/^fn main()/pub fn example()/'; }
 
 # The program is the README's examples, and then each call that edits, on types of the user's own.
-readme_example 2 > src/restarting.stet
-{ echo 'import ./restarting'; readme_example 1; } > src/main.stet
+readme_example restart > src/restarting.stet
+{ echo 'import ./restarting'; readme_example first; } > src/main.stet
 cat >> src/main.stet <<'END'
 
 type Account = user(Int) | shop(Text)

@@ -7,11 +7,8 @@ mkdir -p tmp
 scratch=$(mktemp -d "$PWD/tmp/readme_XXXXXX")
 trap 'rm -rf "$scratch"' EXIT
 
-# Prints the example with this number. Inside the project, the package has no scope.
-example() {
-  awk -v wanted="$1" '/^```$/ { inside = 0 } inside; /^```stet$/ { inside = (++seen == wanted) }' \
-    README.md | sed 's|^import local/keylanes|import keylanes|'
-}
+# Prints the example with this name. Inside the project, the package has no scope.
+example() { test/readme/example.sh "$1" | sed 's|^import local/keylanes|import keylanes|'; }
 
 # Copies its input with OLD replaced by NEW, and fails unless just one line has OLD.
 swap() {
@@ -28,14 +25,14 @@ swap() {
 # first_example COUNT KEYS WORK prints the first example with other messages. Each message is its
 # position as a text. KEYS can use `position`, and WORK can use `message`.
 first_example() {
-  example 1 | sed -e '/queue\.add([12],/d' -e 's/queue\.add(0,.*/ADD/' \
+  example first | sed -e '/queue\.add([12],/d' -e 's/queue\.add(0,.*/ADD/' \
     | swap ADD "for position in 0..$1 { queue.add(position, $2, \"{position}\") }" \
     | swap '{ Console.print(message) }' "{$3}"
 }
 
 # Does the same for the restart example.
 restart_example() {
-  example 2 | sed '/^const source/d' | swap 'source.size' "$1" \
+  example restart | sed '/^const source/d' | swap 'source.size' "$1" \
     | swap '["bo"], source[position]' "$2, \"{position}\"" \
     | swap '{ Console.print(message) }' "{$3}"
 }
@@ -76,12 +73,12 @@ both_messages='ann pays bo
 bo closes his account'
 
 # Unchanged, each example does its messages, and the restart example doesn't do them again.
-example 1 | build first
+example first | build first
 expect_run first 0 "$both_messages
 cy opens an account
 set aside: [], resume from: 3" ''
 
-example 2 | build restart
+example restart | build restart
 expect_run restart 0 "$both_messages" ''
 expect_run restart 0 '' ''
 
@@ -122,11 +119,11 @@ expect_run crashing 1 '' 'set aside: 0'
 # A message that the source has lost is reported, and is done once the source has it again.
 printf '%s' 'keylanes1 3 0:1 1:0 2:0#1417001296' > "$scratch/restart/checkpoint"
 expect_run restart 1 "$both_messages" 'awaited: 2'
-example 2 | swap 'his account"]' 'his account", "cy opens an account"]' | build restart
+example restart | swap 'his account"]' 'his account", "cy opens an account"]' | build restart
 expect_run restart 0 'cy opens an account' ''
 
 restart_example 'Stage.size()' 'Stage.keys(position)' '
   if not stage.is_done(message) { panic("a crash") }
 ' | staged | run_tests restart
 
-example 3 | run_tests guard
+example guard | run_tests guard
