@@ -144,6 +144,21 @@ check_lost_message() {
   expect_run whole_source 0 'cy opens an account' ''
 }
 
+# A checkpoint that's empty, or has lost its last digit, stops the run and is left as it was.
+check_damaged_checkpoint() {
+  example restart | build restart
+  for text in '' 'keylanes1 3 0:1 1:0 2:0#141700129'; do
+    printf '%s' "$text" > "$folder/checkpoint"
+    run restart
+    [ "$code" = 1 ]
+    [ ! -s "$folder/out" ]
+
+    # A development build lists the calls that failed below this line.
+    head -n 1 "$folder/err" | grep -Fx "error: the checkpoint's text has been cut short or changed"
+    printf '%s' "$text" | cmp - "$folder/checkpoint"
+  done
+}
+
 check_restart_example_in_simulation() {
   restart_example 'Stage.size()' 'Stage.keys(position)' '
   if not stage.is_done(message) { panic("a crash") }
