@@ -13,8 +13,6 @@
 
 ## Other rules
 - A loan is overdue from the very moment of its deadline, but can be answered until `lend` or `reclaim` takes it back.
-- A timeout uses up an attempt, just as `give_back` does.
-- By default, the timeout is 30 seconds and a message has 5 attempts.
 - A message with no keys waits for nothing, and a key that's repeated in a message counts once.
 - A message that's waiting never has attempts used.
 - A position can be any Int but the largest, which has none after it to resume from.

@@ -1,7 +1,28 @@
 # keylanes
-A work queue that lends unrelated messages in parallel, and keeps those that share any key in order, through timeouts and redeliveries. It's for a consumer of a log or a stream that wants many workers, but mustn't reorder changes to the same thing.
+keylanes is a work queue for Stet programs. It lets many workers handle unrelated messages at once, and keeps related messages in order, through timeouts and redeliveries. It's for a consumer of a log or a stream that mustn't reorder changes to the same thing.
 
-Add it to your project with `stet add DIR local/keylanes`, where DIR is this folder. `Queue.new` and `Queue.restore` draw a random id, so put the line `may use Random.bytes` under the package's entry in package.stet. To do without that grant, call `Queue.with_id` or `Queue.restore_with_id`, and give each queue a different id yourself.
+## How it works
+Your program reads messages from a *source*, such as a log, and adds them to the queue.
+
+- A *key* names something that a message changes, such as an account. A message may have several, and it waits until every earlier message that shares one has finished.
+- A *position* is a message's place in the source, such as its offset in the log. The queue knows each message by its position.
+- A *loan* hands a message to one worker until a deadline. If the worker fails, or doesn't answer in time, the message is lent again. Each loan uses one of the message's *attempts*. By default, a message has five attempts of 30 seconds each.
+- A *receipt* comes with each loan. The worker passes it back to the queue to say that the work has succeeded or failed.
+- A message that fails its last attempt is *set aside*, and its keys are *frozen*. Later messages on those keys wait until you retry or discard it, while unrelated ones carry on.
+- The *resume position* is where to read the source from after a restart. Every message before it has finished.
+
+## Running the first example
+These commands make a new program, and add the package to it. In place of DIR, write the full path of this folder. The last line lets the package draw a random number, which each queue uses to tell its own receipts from another's.
+
+<!-- example: setup -->
+```sh
+stet new app tool empty
+cd app
+stet add DIR local/keylanes
+echo '  may use Random.bytes' >> package.stet
+```
+
+Replace the new program's src/main.stet with this.
 
 <!-- example: first -->
 ```stet
@@ -41,13 +62,27 @@ fn main() {
 }
 ```
 
+Run it with `stet run`, and it prints these lines.
+
+<!-- example: first-output -->
+```text
+ann pays bo
+bo closes his account
+cy opens an account
+set aside: [], resume from: 3
+```
+
 When a message's work fails, this tries it again a second later, and does unrelated messages meanwhile. Five attempts have four pauses between them, so **it survives an outage that's shorter than 4 seconds.** A longer one can set aside every message that's ready. To survive that, raise `max_attempts` or lengthen the pause, perhaps by `loan.attempt`.
 
-The queue is a plain value that never waits or reads the clock. To have tasks share it, put it behind a `shared port`. [demo/main.stet](demo/main.stet) does that for three workers, with a timeout and a frozen key. In `shared_state`, each change copies the whole queue, so it slows down as the backlog grows.
+## The queue's calls
+The queue is a plain value that never waits or reads the clock. To have tasks share it, put it behind a `shared port`. [demo/main.stet](demo/main.stet) does that for three workers, with a timeout and a frozen key, and `stet run demo/main.stet` runs it from this folder. In `shared_state`, each change copies the whole queue, so it slows down as the backlog grows.
 
 | Call | What it does |
 |-|-|
-| `add(position, keys, message)` | Adds a message. Its position is its offset in the source. Positions have to rise, and may have gaps. Returns `:queued`, or after a restore perhaps `:passed_over`. To ignore that through a `shared port`, write `_ = Work.add(…)`. |
+| `Queue.new(start, options)` | Makes an empty queue with a random id, for a source that will be read from `start` on. |
+| `Queue.restore(checkpoint, options)` | Makes a queue with a random id that [carries on after a restart](#carrying-on-after-a-restart). |
+| `Queue.with_id`, `Queue.restore_with_id` | Do the same with an id that you give as the first argument, so they don't need `may use Random.bytes` in package.stet. |
+| `add(position, keys, message)` | Adds a message. Positions have to rise, and may have gaps. Returns `:queued`, or after a restore perhaps `:passed_over`. To ignore that through a `shared port`, write `_ = Work.add(…)`. |
 | `lend(now)` | Takes back overdue loans, and then lends a message that's ready, if there is one: the oldest that's urgent, or else the oldest. |
 | `finish(receipt)` | Answers a loan with success. |
 | `give_back(receipt)` | Answers with failure. The message is ready again at once, or is set aside if that was its last attempt. |
@@ -196,7 +231,7 @@ The claims are in queue/ and proved.stet, and those that they rest on are in src
 - That a checkpoint's text is printable, reads back as the same checkpoint, and is the same after a message is hurried.
 - That no message is skipped or reordered when a consumer crashes and goes back to the text or the position that it saved, while its old workers still answer. That order is counted from what was saved, so whatever finished since is done again, from the oldest on.
 - Tasks that share a queue, in a simulation of workers that race. test/sharing.sh checks that a `shared port` can have every method.
-- The examples above, which test/readme.sh takes from this file and runs.
+- The examples above, which test/readme.sh takes from this file and runs. slow/release.sh runs the commands that set up the first one.
 - The default options, and the words of each failure.
 - That a message doesn't cost much more as the backlog grows, however many are urgent, and that a checkpoint doesn't as more messages finish.
 

@@ -7,18 +7,21 @@ package=$PWD
 work=$(mktemp -d)
 trap 'rm -rf "$work"' EXIT
 
+example() { "$package/test/readme/example.sh" "$1"; }
+
+# Do just what README.md tells a newcomer to. That moves into the new program's folder.
 cd "$work"
-stet new app tool empty
-cd app
-rm -f src/main.tests
-stet add "$package" local/keylanes
-echo '  may use Random.bytes' >> package.stet
+example setup | sed 's/DIR/"$package"/' > setup.sh
+. ./setup.sh
+example first > src/main.stet
+stet run > printed
+example first-output | diff - printed
 
-readme_example() { "$package/test/readme/example.sh" "$1" | sed 's/^fn main()/pub fn example()/'; }
+as_function() { example "$1" | sed 's/^fn main()/pub fn example()/'; }
 
-# The program is the README's examples, and then each call that edits, on types of the user's own.
-readme_example restart > src/restarting.stet
-{ echo 'import ./restarting'; readme_example first; } > src/main.stet
+# Now the program is the README's examples, and each call that edits, on the user's own types.
+as_function restart > src/restarting.stet
+{ echo 'import ./restarting'; as_function first; } > src/main.stet
 cat >> src/main.stet <<'END'
 
 type Account = user(Int) | shop(Text)

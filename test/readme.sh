@@ -84,6 +84,7 @@ check_first_example_as_shown() {
   expect_run first 0 "$both_messages
 cy opens an account
 set aside: [], resume from: 3" ''
+  example first-output | cmp - "$folder/out"
 }
 
 # A large backlog gets through an outage. A file says when that ends, which is 2.5 seconds after the
