@@ -262,3 +262,17 @@ The tests check these things, but nothing proves them.
 - That a message doesn't cost much more as the backlog grows, however many are urgent, and that a checkpoint doesn't as more messages finish.
 
 That a timeout is positive, and that a message has at least one attempt, are checked at run time.
+
+## Working on the package
+| Where | What's there |
+|-|-|
+| keylanes.stet | This is the module that users import. It has the small public types, and says which file in queue/ has each call. |
+| queue/ | These are the parts of that module, by subject. Each call has its own claims, and queue/state.stet has those that every call keeps, rule by rule. |
+| src/ | These are the private structures that the queue is built from, with the claims that its proofs rest on, and their tests. |
+| proved.stet | This proves the rules that follow for every queue, over any run of calls and restarts. |
+| keylanes.tests and tests/ | These are the tests that are written in Stet, which `stet test` runs in a sandbox. tests/helpers.tests has the helpers that they share. |
+| test/ | These are scripts that build or time real programs. Stet looks for scripts in a folder of just this name, and `stet test --scripts` runs them. |
+| slow/ | This has slow/release.sh, which takes over a minute. `stet test` doesn't run it. |
+| NOTES.md | This lists the rules that must always hold, and the smaller ones that this page leaves out. |
+
+After a change, run `stet prove --thorough`, `stet test --thorough --scripts` and `slow/release.sh` from this folder. The scripts find each example on this page by the `<!-- example: NAME -->` line above it, so move that line with its example.
