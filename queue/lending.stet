@@ -102,11 +102,14 @@ pub fn Queue.reclaim(edit self, now: MonotonicTime) {
   while @loans.earliest() is some((deadline, position)) and deadline <= now {
     invariant every p: Int { @status_at(p, now) == (old self).status_at(p, now) }
     invariant every p: Int { not @loans.has(p) or @deadline(p) == (old self).deadline(p) }
+
+    // Only the loans that are taken back lose their receipts.
     invariant every r: Receipt {
       @has_issued(r) == (old self).has_issued(r)
         and @is_open(r) == ((old self).is_open(r) and @loans.has(r.position))
     }
 
+    // A message stays urgent through a timeout.
     invariant every p: Int { @is_urgent(p) == (old self).is_urgent(p) }
 
     // Messages only move from the loans to one of the other two sets.
