@@ -7,7 +7,7 @@ package=$PWD
 work=$(mktemp -d)
 trap 'rm -rf "$work"' EXIT
 
-example() { "$package/test/readme/example.sh" "$1"; }
+example() { sh "$package/test/readme/example.sh" "$1"; }
 
 # Do just what README.md tells a newcomer to. That moves into the new program's folder.
 cd "$work"

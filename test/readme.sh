@@ -11,7 +11,7 @@ scratch=$(mktemp -d "$PWD/tmp/readme_XXXXXX")
 trap 'rm -rf "$scratch"' EXIT
 
 # Prints the example with this name. Inside the project, the package has no scope.
-example() { test/readme/example.sh "$1" | sed 's|^import local/keylanes|import keylanes|'; }
+example() { sh test/readme/example.sh "$1" | sed 's|^import local/keylanes|import keylanes|'; }
 
 # Copies its input with OLD replaced by NEW, and fails unless just one line has OLD.
 swap() {

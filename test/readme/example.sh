@@ -1,5 +1,5 @@
-#!/bin/sh
 # Prints the block of README.md that comes just after the line <!-- example: NAME -->.
+# It's a helper and checks nothing, so it has no #! line. Run it as `sh example.sh NAME`.
 set -eu
 
 name=$1
